@@ -2,6 +2,11 @@
 
 pub type Treatment = watered | dry
 
+pub table Treatment.other(self) -> Treatment {
+  :watered => :dry
+  :dry     => :watered
+}
+
 // What one cell of the grid is. An unusable spot still has a zone, since water that falls on it
 // reaches its neighbors all the same.
 pub type Ground = usable(Treatment) | unusable(Treatment) | outside
@@ -74,4 +79,44 @@ pub fn Field.ground(self, at: Position) -> Ground {
   require @has(at)
 
   @rows[at.row][at.column]
+}
+
+// How many plots are kept clear between a trial plot and the other treatment's ground.
+pub type Buffer = Size where it >= 1, "must be at least 1"
+
+// Whether any of the treatment's ground is within this many plots, diagonals included.
+fn Field.is_near(self, at: Position, treatment: Treatment, buffer: Buffer) -> Bool {
+  for row in max(at.row - buffer, 0)..min(at.row + buffer + 1, @rows.size) {
+    for column in max(at.column - buffer, 0)..min(at.column + buffer + 1, @width) {
+      if @rows[row][column].zone() == treatment { return true }
+    }
+  }
+
+  false
+}
+
+// Whether the trial can use this plot for this treatment.
+pub spec fn Field.suits(self, at: Position, treatment: Treatment, buffer: Int) -> Bool {
+  at.row < @rows.size
+    and at.column < @rows[at.row].size
+    and @rows[at.row][at.column] == :usable(treatment)
+    and every row in 0..@rows.size {
+      every column in 0..@rows[row].size {
+        if (row - at.row).abs() <= buffer and (column - at.column).abs() <= buffer {
+          match @rows[row][column] {
+            :usable(zone) | :unusable(zone) => zone == treatment
+            :outside => true
+          }
+        }
+      }
+    }
+}
+
+// Returns the treatment that the trial can use this plot for, or none if it's a buffer or unusable.
+pub fn Field.trial_treatment(self, at: Position, buffer: Buffer) -> Treatment? {
+  claim every treatment: Treatment { (result == treatment) == @suits(at, treatment, buffer) }
+
+  if not @has(at) { return none }
+  :usable(treatment) = @ground(at) else return none
+  if @is_near(at, treatment.other(), buffer) { none } else { treatment }
 }

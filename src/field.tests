@@ -11,3 +11,31 @@ test "a mistake in the drawing is refused with its line" {
   expect parse("WW\nDDD") fails :uneven_row(2, 3, 2)
   expect parse("WW\nD") fails :uneven_row(2, 1, 2)
 }
+
+// Draws the plots that the trial can use, with a dash for each of the others.
+fn trial_plots(drawing: Str, buffer: Buffer) -> Text {
+  field = parse(drawing.replace("/", "\n"))
+  var drawn = ""
+  for row in 0..field.rows.size {
+    if row > 0 { drawn.add("/") }
+    for column in 0..field.width {
+      drawn.add(match field.trial_treatment(Position { row, column }, buffer) {
+        some(:watered) => "W"
+        some(:dry) => "D"
+        none => "-"
+      })
+    }
+  }
+
+  drawn
+}
+
+test trial_plots {
+  "WW/WW/DD/DD", 1     => "WW/--/--/DD"
+  "WWWDDD", 1          => "WW--DD"
+  "WWWDDD", 2          => "W----D"
+  "WWWDDD", 1 << 56    => "------"
+  "WwW.DdD", 1         => "W-W-D-D"          // A track is buffer enough.
+  "WWW/www/DDD/DDD", 1 => "WWW/---/---/DDD"  // Unusable ground is still wet.
+  "DDD/DDD/DDW", 1     => "DDD/D--/D--"
+}
