@@ -1,0 +1,171 @@
+// A finished layout, and the rules that it has to keep. The search that proposes one isn't
+// trusted: `accept` tests each rule, and is the only way to make a Layout.
+
+import ./field { Position, Treatment }
+import ./trial { Plot, Trial }
+
+pub type Layout { pub readonly trial: Trial, pub readonly plots: List<Plot> }
+  claim names_real_varieties(@trial, @plots)
+  claim has_enough_seed(@trial, @plots)
+  claim has_both_treatments(@trial, @plots)
+  claim is_on_suitable_ground(@trial, @plots)
+  claim has_no_repeats(@plots)
+  claim is_linked(@plots, :watered) and is_linked(@plots, :dry)
+
+spec fn names_real_varieties(trial: Trial, plots: [Plot]) -> Bool {
+  every plot in plots { plot.variety < trial.varieties.size }
+}
+
+spec fn has_enough_seed(trial: Trial, plots: [Plot]) -> Bool {
+  every index, variety in trial.varieties {
+    plots.count(plot => plot.variety == index) * trial.seeds_per_plot <= variety.seeds
+  }
+}
+
+spec fn grows(plots: [Plot], variety: Int, treatment: Treatment) -> Bool {
+  any plot in plots { plot.variety == variety and plot.treatment == treatment }
+}
+
+// A variety with the seed for two plots grows under both treatments, and any other under neither.
+spec fn has_both_treatments(trial: Trial, plots: [Plot]) -> Bool {
+  every index, variety in trial.varieties {
+    grows(plots, index, :watered) == (variety.seeds >= 2 * trial.seeds_per_plot)
+      and grows(plots, index, :dry) == (variety.seeds >= 2 * trial.seeds_per_plot)
+  }
+}
+
+spec fn is_on_suitable_ground(trial: Trial, plots: [Plot]) -> Bool {
+  every plot in plots { trial.field.suits(plot.at, plot.treatment, trial.buffer) }
+}
+
+// No plot is sown twice, and no block has a variety twice.
+spec fn has_no_repeats(plots: [Plot]) -> Bool {
+  every index, plot in plots {
+    every earlier in plots[..index] {
+      earlier.at != plot.at
+        and not (earlier.treatment == plot.treatment
+          and earlier.block == plot.block
+          and earlier.variety == plot.variety)
+    }
+  }
+}
+
+// Whether no variety is in both a block of the group and a block outside it.
+spec fn is_isolated(plots: [Plot], treatment: Treatment, group: Set<Int>) -> Bool {
+  every a in plots {
+    every b in plots {
+      if a.treatment == treatment and b.treatment == treatment and a.variety == b.variety {
+        group.has(a.block) == group.has(b.block)
+      }
+    }
+  }
+}
+
+// However the treatment's blocks are split in two, the two groups share a variety. That's the same
+// as saying that a chain of shared varieties leads from any block to any other.
+spec fn is_linked(plots: [Plot], treatment: Treatment) -> Bool {
+  every group: Set<Int> {
+    if is_isolated(plots, treatment, group) {
+      every a in plots {
+        every b in plots {
+          if a.treatment == treatment and b.treatment == treatment {
+            group.has(a.block) == group.has(b.block)
+          }
+        }
+      }
+    }
+  }
+}
+
+pub type BrokenRule = unknown_variety | seed | treatments | ground | repeat | links
+
+pub fn accept(take trial: Trial, take plots: List<Plot>) -> Layout {
+  claim if succeeds { result.plots == old plots and result.trial == old trial }
+
+  if plots.any(plot => plot.variety >= trial.varieties.size) { fail BrokenRule.unknown_variety }
+  if not check_seed(trial, plots) { fail BrokenRule.seed }
+  if not check_treatments(trial, plots) { fail BrokenRule.treatments }
+  if not check_ground(trial, plots) { fail BrokenRule.ground }
+  if not check_repeats(plots) { fail BrokenRule.repeat }
+  if not (check_links(plots, :watered) and check_links(plots, :dry)) { fail BrokenRule.links }
+  Layout { trial, plots }
+}
+
+fn check_seed(trial: Trial, plots: [Plot]) -> Bool {
+  claim if result { has_enough_seed(trial, plots) }
+
+  for variety in 0..trial.varieties.size {
+    if plots.count(plot => plot.variety == variety) > trial.packets(variety) { return false }
+  }
+
+  true
+}
+
+fn check_treatments(trial: Trial, plots: [Plot]) -> Bool {
+  claim if result { has_both_treatments(trial, plots) }
+
+  for variety in 0..trial.varieties.size {
+    is_watered = plots.any(plot => plot.variety == variety and plot.treatment == :watered)
+    is_dry = plots.any(plot => plot.variety == variety and plot.treatment == :dry)
+    if is_watered != trial.includes(variety) or is_dry != trial.includes(variety) { return false }
+  }
+
+  true
+}
+
+fn check_ground(trial: Trial, plots: [Plot]) -> Bool {
+  claim if result { is_on_suitable_ground(trial, plots) }
+
+  plots.all(plot => trial.field.trial_treatment(plot.at, trial.buffer) == plot.treatment)
+}
+
+fn check_repeats(plots: [Plot]) -> Bool {
+  claim if result { has_no_repeats(plots) }
+
+  var positions = Set<Position>(), entries = Set<(Treatment, Size, Size)>()
+  for plot in plots {
+    if not positions.add(plot.at) { return false }
+    if not entries.add((plot.treatment, plot.block, plot.variety)) { return false }
+  }
+
+  true
+}
+
+// No isolated group separates the first plot's block from the blocks and varieties reached so far.
+spec fn stays_with(first: Plot, plots: [Plot], blocks: Set<Size>, varieties: Set<Size>) -> Bool {
+  every group: Set<Int> {
+    if is_isolated(plots, first.treatment, group) {
+      every plot in plots {
+        if plot.treatment == first.treatment
+            and (blocks.has(plot.block) or varieties.has(plot.variety)) {
+          group.has(plot.block) == group.has(first.block)
+        }
+      }
+    }
+  }
+}
+
+// Spreads out from one block, through its varieties to their other blocks, and so on.
+fn check_links(plots: [Plot], treatment: Treatment) -> Bool {
+  claim if result { is_linked(plots, treatment) }
+
+  first = plots.first_where(plot => plot.treatment == treatment) else return true
+  var blocks = Set<Size>(), varieties = Set<Size>(), has_spread = true
+  blocks.add(first.block)
+  while has_spread {
+    invariant stays_with(first, plots, blocks, varieties)
+
+    has_spread = false
+    for plot in plots {
+      invariant stays_with(first, plots, blocks, varieties)
+
+      if plot.treatment == treatment and blocks.has(plot.block) != varieties.has(plot.variety) {
+        blocks.add(plot.block)
+        varieties.add(plot.variety)
+        has_spread = true
+      }
+    }
+  }
+
+  plots.all(plot => plot.treatment != treatment or blocks.has(plot.block))
+}

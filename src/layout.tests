@@ -1,0 +1,60 @@
+import ./field
+import ./varieties { Variety }
+
+// Ten seeds sow a plot. The last variety has the seed for only one.
+fn small_trial() -> Trial {
+  Trial {
+    field: field.parse("WWWWw\nWWWWW\nDDDDD\nDDDDD"),
+    buffer: 1,
+    varieties: [
+      Variety { name: "a", seeds: 49 },
+      Variety { name: "b", seeds: 29 },
+      Variety { name: "c", seeds: 90 },
+      Variety { name: "d", seeds: 19 },
+    ],
+    seeds_per_plot: 10,
+  }
+}
+
+// Each treatment has the blocks a b and a c.
+fn good_plots() -> List<Plot> {
+  var plots = List<Plot>()
+  for (row, treatment) in [(0, Treatment.watered), (3, :dry)] {
+    for column, variety in [0, 1, 0, 2] {
+      plots.push(Plot { at: Position { row, column }, treatment, block: column / 2, variety })
+    }
+  }
+
+  plots
+}
+
+fn accept_changed(change: fn(edit List<Plot>)) {
+  var plots = good_plots()
+  change(edit plots)
+  _ = accept(small_trial(), plots)
+}
+
+test "a layout that keeps every rule is accepted" {
+  expect accept(small_trial(), good_plots()).plots == good_plots()
+}
+
+test "a layout that misuses a variety is refused" {
+  expect accept_changed((edit plots) => { plots[3].variety = 4 }) fails :unknown_variety
+  expect accept_changed((edit plots) => { plots[2].variety = 1 }) fails :seed
+  expect accept_changed((edit plots) => { plots.remove(7) }) fails :treatments
+  expect accept_changed((edit plots) => plots.retain(plot => plot.variety != 1)) fails :treatments
+  expect accept_changed((edit plots) => { plots[2].variety = 3 }) fails :treatments
+  expect accept_changed((edit plots) => { plots[2].block = 0 }) fails :repeat
+}
+
+test "a layout that misuses the ground is refused" {
+  // These are unusable, in the buffer, in the other zone and off the field.
+  (row, column) = each((0, 4), (1, 0), (3, 4), (0, 5))
+  expect accept_changed((edit plots) => { plots[0].at = Position { row, column } }) fails :ground
+  expect accept_changed((edit plots) => { plots[0].at = plots[1].at }) fails :repeat
+}
+
+test "blocks that are linked only in the other treatment are refused" {
+  link = each(2, 6)
+  expect accept_changed((edit plots) => { plots.remove(link) }) fails :links
+}

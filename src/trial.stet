@@ -1,0 +1,26 @@
+// What the student supplies, and the plots that the command gives back.
+
+import ./field { Buffer, Field, Position, Treatment }
+import ./varieties { Variety }
+
+pub type Positive = Size where it >= 1, "must be at least 1"
+
+pub data Trial { field: Field, buffer: Buffer, varieties: List<Variety>, seeds_per_plot: Positive }
+
+// A plot that's sown. `variety` is an index into the trial's list, and each treatment counts its
+// own blocks from 0.
+pub data Plot { at: Position, treatment: Treatment, block: Size, variety: Size }
+
+// How many plots the variety's seed can sow. Each plot takes one packet.
+pub fn Trial.packets(self, variety: Size) -> Size {
+  require variety < @varieties.size
+
+  @varieties[variety].seeds / @seeds_per_plot
+}
+
+// A variety is included if it can be sown under both treatments.
+pub fn Trial.includes(self, variety: Size) -> Bool {
+  require variety < @varieties.size
+
+  @packets(variety) >= 2
+}
