@@ -4,6 +4,7 @@ import ./field { Buffer, Field, Position, Treatment }
 import ./varieties { Variety }
 
 pub type Positive = Size where it >= 1, "must be at least 1"
+pub type BlockSize = Size where it >= 2, "must be at least 2"
 
 pub data Trial { field: Field, buffer: Buffer, varieties: List<Variety>, seeds_per_plot: Positive }
 
@@ -23,4 +24,12 @@ pub fn Trial.includes(self, variety: Size) -> Bool {
   require variety < @varieties.size
 
   @packets(variety) >= 2
+}
+
+// The design that the student would like. Unlike the rules of a Layout, these give way when seed
+// or ground runs short.
+pub data Wishes {
+  block_size: BlockSize,
+  replicates: Positive,  // plots of each variety under each treatment
+  references_per_block: Positive,
 }
