@@ -1,0 +1,87 @@
+// Which varieties share each of one treatment's blocks.
+
+import graph { UnionFind }
+import random
+
+// A place in a block.
+pub data Slot { block: Size, index: Size }
+
+// The two lists say the same thing from either side, and varieties are indexes into the trial's.
+pub type Grouping {
+  pub readonly blocks: List<List<Size>>,
+  pub readonly blocks_of: List<List<Size>>,
+}
+
+pub fn Grouping.of(take blocks: List<List<Size>>, variety_count: Size) -> Grouping {
+  var blocks_of = List.filled(variety_count, List<Size>())
+  for block, members in blocks {
+    for variety in members { blocks_of[variety].push(block) }
+  }
+
+  Grouping { blocks, blocks_of }
+}
+
+// Deals each variety into the blocks that have the most room left. That fills them, with no variety
+// twice in a block, whenever any way of dealing would.
+pub fn deal(block_sizes: [Size], plot_counts: [Size], edit rng: random.Rng) -> Grouping {
+  var blocks = List.filled(block_sizes.size, List<Size>())
+  var varieties = List.filled_by(plot_counts.size, index => Size(index))
+  var by_room = List.filled_by(blocks.size, index => index)
+  rng.shuffle(edit varieties)
+  for variety in varieties {
+    rng.shuffle(edit by_room)
+    by_room.sort_by_int(block => blocks[block].size - block_sizes[block])
+    for block in by_room[..plot_counts[variety]] { blocks[block].push(variety) }
+  }
+
+  Grouping.of(blocks, plot_counts.size)
+}
+
+pub fn Grouping.variety_in(self, slot: Slot) -> Size { @blocks[slot.block][slot.index] }
+
+pub fn Grouping.slots(self) -> List<Slot> {
+  var slots = List<Slot>()
+  for block, members in @blocks {
+    for index in 0..members.size { slots.push(Slot { block, index }) }
+  }
+
+  slots
+}
+
+fn Grouping.put(edit self, slot: Slot, variety: Size) {
+  @blocks_of[@variety_in(slot)].retain(block => block != slot.block)
+  @blocks_of[variety].push(slot.block)
+  @blocks[slot.block][slot.index] = variety
+}
+
+// Whether each of the two varieties would be new to the other's block.
+pub fn Grouping.can_swap(self, a: Slot, b: Slot) -> Bool {
+  not @blocks[a.block].has(@variety_in(b)) and not @blocks[b.block].has(@variety_in(a))
+}
+
+pub fn Grouping.swap(edit self, a: Slot, b: Slot) {
+  (was_in_a, was_in_b) = (@variety_in(a), @variety_in(b))
+  @put(a, was_in_b)
+  @put(b, was_in_a)
+}
+
+// Returns a slot that its cluster of linked blocks could lose and still be linked, and a slot in
+// another cluster. Returns none if there's only one cluster.
+fn Grouping.find_joining_swap(self) -> (Slot, Slot)? {
+  var clusters = UnionFind.new(), spare: Slot? = none
+  for slot in @slots() {
+    // The varieties are numbered after the blocks.
+    if not clusters.union(slot.block, @blocks.size + @variety_in(slot)) { spare = slot }
+  }
+
+  home = clusters.find(spare?.block else 0)
+  elsewhere = try @slots().first_where(slot => clusters.find(slot.block) != home)
+  (spare else panic("there are enough repeats to link the blocks"), elsewhere)
+}
+
+// Swaps varieties until all of the blocks are linked. For n blocks, that takes n - 1 plots beyond
+// each variety's first. With that many, separate clusters must have a spare link among them, and
+// each swap trades one for a join.
+pub fn Grouping.link(edit self) {
+  while @find_joining_swap() is some((spare, elsewhere)) { @swap(spare, elsewhere) }
+}
