@@ -1,0 +1,120 @@
+import ./examples { open_field, trial_of }
+
+const usual_wishes = Wishes { block_size: 4, replicates: 2, references_per_block: 1 }
+
+fn sample_trial() -> Trial {
+  trial_of(open_field(4, 6), [20, 20], [2, 3, 4, 4, 5, 6, 9, 9, 1])
+}
+
+test "the same random seed gives the same layout, and another gives another" {
+  first = design(sample_trial(), usual_wishes, :rows, 7)
+  expect design(sample_trial(), usual_wishes, :rows, 7).plots == first.plots
+  expect design(sample_trial(), usual_wishes, :rows, 8).plots != first.plots
+}
+
+fn planting_order(direction: Direction) -> List<(Size, Size)> {
+  design(trial_of("WW/WW/../DD/DD", [], [9, 9]), usual_wishes, direction, 1).plots
+    .map(plot => (plot.at.row, plot.at.column))
+}
+
+test planting_order {
+  :rows    => [(0, 0), (0, 1), (1, 1), (1, 0), (3, 1), (3, 0), (4, 0), (4, 1)]
+  :columns => [(0, 0), (1, 0), (3, 0), (4, 0), (4, 1), (3, 1), (1, 1), (0, 1)]
+}
+
+test "the planting direction doesn't move any variety" {
+  by_rows = design(sample_trial(), usual_wishes, :rows, 7)
+  expect Set.of(design(sample_trial(), usual_wishes, :columns, 7).plots) == Set.of(by_rows.plots)
+}
+
+test "a variety is about as likely to land on one plot as on another" {
+  trial = trial_of(open_field(2, 2), [], [2, 2, 2, 2])
+  var landings = Map<Position, Int>()
+  for random_seed in 0..400 {
+    for plot in design(trial, usual_wishes, :rows, random_seed).plots {
+      if plot.variety == 0 { landings.increment(plot.at) }
+    }
+  }
+
+  expect landings.size == 8 and landings.values().all(count => 70 <= count <= 130)
+}
+
+type Few = Size where it <= 7
+type Several = Size where 1 <= it <= 7
+type References = List<Few> where it.size <= 3
+type Others = List<Few> where it.size <= 12
+data SmallWishes { extra_size: Few, replicates: Several, references_per_block: Several }
+
+fn SmallWishes.wishes(self) -> Wishes {
+  Wishes {
+    block_size: 2 + @extra_size,
+    replicates: @replicates,
+    references_per_block: @references_per_block,
+  }
+}
+
+// Worked out from the rules alone, for an open field with this many plots in each treatment.
+fn is_possible(seeds: [Size], plots_each: Int, block_size: Int) -> Bool {
+  included = seeds.filter(count => count >= 2)
+  if included.size < 2 { return false }
+
+  // Each block after the first has to spend a plot on a variety that's already been sown.
+  links = (included.size - 1).ceil_div(block_size - 1) - 1
+  included.size + links <= plots_each and 2 * (included.size + links) <= included.sum()
+}
+
+test "an open field is refused only if no layout could keep the rules" (
+  references: References,
+  others: Others,
+  rows: Several,
+  width: Several,
+  small: SmallWishes,
+  random_seed: Int,
+) {
+  trial = trial_of(open_field(rows, width), references.map(n => Size(n)), others.map(n => Size(n)))
+  wishes = small.wishes()
+  if is_possible(trial.varieties.map(variety => variety.seeds), rows * width, wishes.block_size) {
+    expect design(trial, wishes, :rows, random_seed) succeeds
+  } else {
+    expect design(trial, wishes, :rows, random_seed) fails _
+  }
+}
+
+fn rough_field(edit rng: random.Rng) -> Text {
+  (height, width) = (rng.between(4, 12), rng.between(4, 12))
+  (is_split_across, zone_width) = (rng.chance(0.5), rng.between(2, 6))
+  rocks = rng.float() * 0.5
+  var rows = List<Text>()
+  for row in 0..height {
+    var marks = ""
+    for column in 0..width {
+      mark = if (if is_split_across { row } else { column }) / zone_width % 2 == 0 {
+        "W"
+      } else {
+        "D"
+      }
+
+      marks.add(if rng.chance(rocks) { mark.lower_ascii() } else { mark })
+    }
+
+    rows.push(marks)
+  }
+
+  rows.join("/")
+}
+
+// `design` panics if it breaks one of a Layout's rules, so this tests those as well.
+test "on rough ground, blocks have from two plots to the size that was asked for" (
+  references: References,
+  others: Others,
+  small: SmallWishes,
+  random_seed: Int,
+) {
+  var rng = random.new(random_seed)
+  trial =
+    trial_of(rough_field(edit rng), references.map(n => Size(4 * n)), others.map(n => Size(n)))
+  made = design(trial, small.wishes(), :rows, random_seed) catch allocation.Shortage(_) { return }
+  for _, block in made.plots.group_by(plot => (plot.treatment, plot.block)) {
+    expect 2 <= block.size <= small.wishes().block_size
+  }
+}
