@@ -1,7 +1,8 @@
 // Trials for the other tests to share.
 
-import ./field
-import ./trial { Trial }
+import ./field { Position, Treatment }
+import ./layout { Layout }
+import ./trial { Plot, Trial }
 import ./varieties { Variety }
 
 // A field that's watered at the top and dry at the bottom, with a track between.
@@ -23,4 +24,26 @@ pub fn trial_of(drawing: Str, reference_seeds: [Size], other_seeds: [Size]) -> T
   }
 
   Trial { field: field.parse(drawing.replace("/", "\n")), buffer: 1, varieties, seeds_per_plot: 1 }
+}
+
+// A layout that was made by hand, so that the printouts' tests don't depend on the search. The
+// reference v1 links the blocks, and v5 has too little seed.
+pub fn small_layout() -> Layout {
+  trial = trial_of("WWwWW/WWWW./WWWWW/DDDDD/DDDDD", [9], [2, 3, 2, 1])
+  plots = [
+    (0, 0, Treatment.watered, 0, 1),
+    (0, 1, :watered, 0, 0),
+    (0, 3, :watered, 0, 2),
+    (0, 4, :watered, 1, 3),
+    (1, 3, :watered, 1, 0),
+    (4, 0, :dry, 0, 0),
+    (4, 1, :dry, 0, 3),
+    (4, 2, :dry, 1, 2),
+    (4, 3, :dry, 1, 1),
+    (4, 4, :dry, 1, 0),
+  ].map(((row, column, treatment, block, variety)) => {
+    Plot { at: Position { row, column }, treatment, block, variety }
+  })
+
+  layout.accept(trial, plots)
 }
