@@ -82,7 +82,7 @@ pub fn Field.ground(self, at: Position) -> Ground {
 }
 
 // How many plots are kept clear between a trial plot and the other treatment's ground.
-pub type Buffer = Size where it >= 1, "must be at least 1"
+pub type Buffer = Int where 1 <= it <= 1 << 56
 
 // Whether any of the treatment's ground is within this many plots, diagonals included.
 fn Field.is_near(self, at: Position, treatment: Treatment, buffer: Buffer) -> Bool {

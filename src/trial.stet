@@ -3,8 +3,8 @@
 import ./field { Buffer, Field, Position, Treatment }
 import ./varieties { Variety }
 
-pub type Positive = Size where it >= 1, "must be at least 1"
-pub type BlockSize = Size where it >= 2, "must be at least 2"
+pub type Positive = Int where 1 <= it <= 1 << 56
+pub type BlockSize = Int where 2 <= it <= 1 << 56
 
 pub data Trial { field: Field, buffer: Buffer, varieties: List<Variety>, seeds_per_plot: Positive }
 

@@ -1,0 +1,72 @@
+// These tests run the real main on a simulated machine.
+import server/scenarios { CommandResult, run_command, write_file }
+
+const drawing = "WWWWW\nWWwWW\nWWWWW\nDDDDD\nDDDDD\nDDDDD\n"
+const list = "variety,seeds,reference\nCheck,500,yes\nAlba,40,\nBruma,25,\nCierzo,99,no\nDuna,60,\n"
+const usual = "field.txt list.csv --seeds-per-plot 10 --random-seed 1 --block-size 3"
+
+fn with_tool(scene: fn()) {
+  files: [(Str, [u8])] = [("field.txt", drawing), ("list.csv", list)]
+  scenarios.run(main, autostart: false, files: files, scene)
+}
+
+fn refusal(exit_code: u8, message: Str) -> CommandResult {
+  CommandResult { exit_code, stderr: "drought-layout: {message}\n" }
+}
+
+test "a run can be repeated, and another random seed gives another map" with scenarios {
+  with_tool(() => {
+    first = run_command(usual)
+    expect first.exit_code == 0 and first.stderr == "" and first.stdout.starts_with("FIELD MAP")
+    expect run_command(usual) == first
+    expect run_command(usual.replace("--random-seed 1", "--random-seed 2")).stdout != first.stdout
+  })
+}
+
+test "a variety that's left out is named" with scenarios {
+  with_tool(() => {
+    write_file("list.csv", list + "Escasa,19,\n")
+    run = run_command(usual)
+    expect run.exit_code == 0
+    expect run.stderr
+      == "drought-layout: left out Escasa, which has too little seed for two plots\n"
+  })
+}
+
+test "a trial that can't be laid out exits with 1, and prints no map" with scenarios {
+  with_tool(() => {
+    expect run_command("{usual} --buffer 2") == refusal(
+      1,
+      "the watered ground has room for 5 plots, too few to hold 5 varieties and link their blocks. Try fewer varieties, larger blocks or a narrower buffer",
+    )
+
+    write_file("list.csv", "variety,seeds,reference\na,20,\nb,20,\nc,20,\nd,20,\n")
+    expect run_command(usual) == refusal(
+      1,
+      "linking the blocks takes 2 extra plots, and there's seed for 0. Try larger blocks or fewer seeds per plot",
+    )
+  })
+}
+
+test "a bad file exits with 2, and is named with its line" with scenarios {
+  with_tool(() => {
+    expect run_command(usual.replace("list.csv", "lost.csv"))
+      == refusal(2, "lost.csv: no such file or folder")
+    write_file("list.csv", list + "alba,5,\n")
+    expect run_command(usual) == refusal(2, "list.csv: line 7: this variety is already in the list")
+    write_file("field.txt", "WW\nDx\n")
+    expect run_command(usual)
+      == refusal(2, "field.txt: line 2: expected W, D, w, d or a dot, but found x")
+  })
+}
+
+test "a bad option exits with 2" with scenarios {
+  with_tool(() => {
+    for option in ["--buffer 0", "--replicates 0", "--block-size 1", "--plant-along up"] {
+      expect run_command("{usual} {option}").exit_code == 2
+    }
+
+    expect run_command("field.txt list.csv --seeds-per-plot 0 --random-seed 1").exit_code == 2
+    expect run_command("field.txt list.csv --seeds-per-plot 10").exit_code == 2
+  })
+}
