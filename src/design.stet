@@ -2,8 +2,9 @@
 
 import random
 import ./allocation
+import ./balance
 import ./field { Position, Treatment }
-import ./grouping
+import ./grouping { Grouping }
 import ./layout { Layout }
 import ./trial { Plot, Trial, Wishes }
 
@@ -25,13 +26,14 @@ pub fn design(trial: Trial, wishes: Wishes, direction: Direction, random_seed: I
     uses nothing {
   claim if succeeds { result.trial == trial }
 
-  var rng = random.new(random_seed), plots = List<Plot>()
+  var rng = random.new(random_seed), plots = List<Plot>(), previous: Grouping? = none
   allocations = allocation.allocate(trial, wishes, edit rng)
   for treatment in Treatment.all {
     counts = allocations[Int(treatment)].plot_counts
     blocks = allocations[Int(treatment)].site.blocks(counts.sum())
     var groups = grouping.deal(blocks.map(block => block.size), counts, edit rng)
     groups.link()
+    groups = balance.improve(groups, trial.varieties, previous, edit rng)
 
     for block, positions in blocks {
       var members = copy groups.blocks[block]
@@ -40,6 +42,8 @@ pub fn design(trial: Trial, wishes: Wishes, direction: Direction, random_seed: I
         plots.push(Plot { at, treatment, block, variety: members[index] })
       }
     }
+
+    previous = groups
   }
 
   plots.sort_by(plot => planting_key(plot.at, direction))

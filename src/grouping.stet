@@ -85,3 +85,21 @@ fn Grouping.find_joining_swap(self) -> (Slot, Slot)? {
 pub fn Grouping.link(edit self) {
   while @find_joining_swap() is some((spare, elsewhere)) { @swap(spare, elsewhere) }
 }
+
+// Whether a chain of shared varieties leads from one block to the other.
+pub fn Grouping.are_linked(self, from: Size, to: Size) -> Bool {
+  var is_reached = List.filled(@blocks.size, false), reached: List<Size> = [from], next = 0
+  is_reached[from] = true
+  while next < reached.size and not is_reached[to] {
+    for variety in @blocks[reached[next]] {
+      for block in @blocks_of[variety] {
+        if not is_reached[block] { reached.push(block) }
+        is_reached[block] = true
+      }
+    }
+
+    next += 1
+  }
+
+  is_reached[to]
+}

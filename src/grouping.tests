@@ -31,3 +31,8 @@ test "blocks that are linked already are left alone" {
   grouping.link()
   expect grouping.blocks == [[0, 1], [1, 2], [2, 0]]
 }
+
+test "blocks are linked through other blocks" {
+  grouping = Grouping.of([[0, 1], [2, 3], [1, 2], [4, 5]], 6)
+  expect grouping.are_linked(0, 1) and grouping.are_linked(3, 3) and not grouping.are_linked(0, 3)
+}

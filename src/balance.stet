@@ -1,0 +1,134 @@
+// Spreads out which varieties share a block, by swapping them between blocks.
+//
+// Each flaw below has a cost for every two plots that show it, and the search lowers the total.
+// The costs are whole numbers, so a random seed takes the same path on every machine.
+
+import random
+import ./grouping { Grouping, Slot }
+import ./varieties { Variety }
+
+table Flaw                    | cost: Int {
+  references_in_one_block     | 1 << 24  // Nothing is worth leaving another block without one.
+  pair_meets_again            | 32
+  singles_in_one_block        | 8  // A variety with one plot links nothing, so they'd weaken the block.
+  pair_met_in_other_treatment | 2
+  replicates_in_one_band      | 1  // A variety's plots should be at different ends of the field.
+}
+
+const tries_per_plot = 1000
+
+type Kind = reference | single | replicated
+
+table Kind.crowding_cost(self) -> Int {
+  :reference  => Flaw.references_in_one_block.cost
+  :single     => Flaw.singles_in_one_block.cost
+  :replicated => 0
+}
+
+type Search {
+  groups: Grouping,
+  kinds: List<Kind>,
+  bands: List<Int>,                // each block's part of the field, counted from the top
+  meeting_costs: List<List<Int>>,  // what it would cost for two varieties to share one more block
+}
+
+fn add_meetings(edit costs: List<List<Int>>, groups: Grouping, flaw: Flaw) {
+  for block in groups.blocks {
+    for a in block {
+      for b in block { costs[a][b] += flaw.cost }
+    }
+  }
+}
+
+fn Search.new(take groups: Grouping, varieties: [Variety], other_treatment: Grouping?) -> Search {
+  var kinds = List<Kind>(), band_count = 2
+  for index, variety in varieties {
+    plots = groups.blocks_of[index].size
+    kinds.push(
+      if variety.is_reference { :reference } else if plots == 1 { :single } else { :replicated }
+    )
+    if not variety.is_reference { band_count = max(band_count, plots) }
+  }
+
+  var meeting_costs = List.filled(varieties.size, List.filled(varieties.size, 0))
+  add_meetings(edit meeting_costs, groups, :pair_meets_again)
+  if other_treatment is some(other) {
+    add_meetings(edit meeting_costs, other, :pair_met_in_other_treatment)
+  }
+
+  bands = List.filled_by(groups.blocks.size, block => block * band_count / groups.blocks.size)
+  Search { groups, kinds, bands, meeting_costs }
+}
+
+// What it costs for the variety in one slot to take the place of the variety in another. That's
+// half of a swap.
+fn Search.move_cost(self, from: Slot, to: Slot) -> Int {
+  (mover, replaced) = (@groups.variety_in(from), @groups.variety_in(to))
+  (leaving, joining) = (@groups.blocks[from.block], @groups.blocks[to.block])
+  kind = @kinds[mover]
+  var cost = 0
+  for other in leaving {
+    if other == mover or joining.has(other) { continue }
+    cost -= @meeting_costs[mover][other] - Flaw.pair_meets_again.cost
+    if @kinds[other] == kind { cost -= kind.crowding_cost() }
+  }
+
+  for other in joining {
+    if other == replaced or leaving.has(other) { continue }
+    cost += @meeting_costs[mover][other]
+    if @kinds[other] == kind { cost += kind.crowding_cost() }
+  }
+
+  for block in @groups.blocks_of[mover] {
+    if block == from.block { continue }
+    if @bands[block] == @bands[from.block] { cost -= Flaw.replicates_in_one_band.cost }
+    if @bands[block] == @bands[to.block] { cost += Flaw.replicates_in_one_band.cost }
+  }
+
+  cost
+}
+
+fn Search.swap_cost(self, a: Slot, b: Slot) -> Int { @move_cost(a, b) + @move_cost(b, a) }
+
+// Adds to the costs between the slot's variety and each of the others in its block.
+fn Search.change_meeting_costs(edit self, slot: Slot, change: Int) {
+  variety = @groups.variety_in(slot)
+  for other in @groups.blocks[slot.block] {
+    if other == variety { continue }
+    @meeting_costs[variety][other] += change
+    @meeting_costs[other][variety] += change
+  }
+}
+
+fn Search.swap(edit self, a: Slot, b: Slot) {
+  for slot in [a, b] { @change_meeting_costs(slot, -Flaw.pair_meets_again.cost) }
+  @groups.swap(a, b)
+  for slot in [a, b] { @change_meeting_costs(slot, Flaw.pair_meets_again.cost) }
+}
+
+// Takes linked blocks, in order from the top of the field, and returns them better balanced and
+// still linked.
+pub fn improve(
+  take groups: Grouping,
+  varieties: [Variety],
+  other_treatment: Grouping?,
+  edit rng: random.Rng,
+) -> Grouping {
+  slots = groups.slots()
+  var search = Search(groups, varieties, other_treatment)
+  for sweep in 0..tries_per_plot {
+    // A swap may make things a little worse at first, to get out of a dead end, but not at the
+    // last.
+    allowance = Flaw.pair_meets_again.cost * max(tries_per_plot * 3 / 4 - sweep, 0) / tries_per_plot
+    for a in slots {
+      b = slots[rng.below(slots.size)]
+      if not search.groups.can_swap(a, b) or search.swap_cost(a, b) > allowance { continue }
+
+      // Every block still has a chain to one of these two, so only they could have come apart.
+      search.swap(a, b)
+      if not search.groups.are_linked(a.block, b.block) { search.swap(a, b) }
+    }
+  }
+
+  take search.groups
+}

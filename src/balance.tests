@@ -1,0 +1,93 @@
+fn listed(count: Size, references: Size) -> List<Variety> {
+  List.filled_by(count, index => Variety { name: "v", seeds: 99, is_reference: index < references })
+}
+
+fn balanced(
+  block_size: Size,
+  counts: [Size],
+  references: Size,
+  other: Grouping? = none,
+) -> Grouping {
+  var rng = random.new(1)
+  var groups = grouping.deal(List.filled(counts.sum() / block_size, block_size), counts, edit rng)
+  groups.link()
+  improve(groups, listed(counts.size, references), other, edit rng)
+}
+
+fn meetings(groups: Grouping) -> Map<(Size, Size), Int> {
+  var counts = Map<(Size, Size), Int>()
+  for block in groups.blocks {
+    for a in block {
+      for b in block {
+        if a < b { counts.increment((a, b)) }
+      }
+    }
+  }
+
+  counts
+}
+
+test "it finds the classic designs in which every pair meets exactly once" {
+  (varieties, block_size, replicates) = each((7, 3, 3), (9, 3, 4), (16, 4, 5))
+  met = meetings(balanced(block_size, List.filled(varieties, Size(replicates)), 0))
+  expect met.size == varieties * (varieties - 1) / 2 and met.values().all(count => count == 1)
+}
+
+test "each block gets one reference, and its share of the varieties that have one plot" {
+  groups = balanced(5, [4, 4] + List.filled(16, Size(1)) + List.filled(8, Size(2)), 2)
+  for block in groups.blocks {
+    expect block.count(variety => variety < 2) == 1
+    expect block.count(variety => 2 <= variety < 18) == 2
+  }
+}
+
+test "a variety's two plots are at different ends, and it has new neighbors when it's dry" {
+  counts = List.filled(32, Size(2))
+  watered = balanced(4, counts, 0)
+  dry = balanced(4, counts, 0, other: watered)
+  for groups in [watered, dry] {
+    expect groups.blocks_of.all(blocks => blocks.count(block => block < 8) == 1)
+    expect meetings(groups).values().all(count => count == 1)
+  }
+
+  expect not Set.of(meetings(watered).keys()).has_any(Set.of(meetings(dry).keys()))
+}
+
+// Looks at every two plots, as the table of flaws describes.
+fn total_cost(search: Search, other: Grouping) -> Int {
+  groups = search.groups
+  met_elsewhere = meetings(other)
+  var total = 0
+  for (a, b), count in meetings(groups) {
+    total += count * (count - 1) / 2 * Flaw.pair_meets_again.cost
+    total += count * (met_elsewhere.get((a, b)) else 0) * Flaw.pair_met_in_other_treatment.cost
+    if b < 2 { total += count * Flaw.references_in_one_block.cost }
+    if a >= 2 and groups.blocks_of[a].size == 1 and groups.blocks_of[b].size == 1 {
+      total += Flaw.singles_in_one_block.cost
+    }
+  }
+
+  for blocks in groups.blocks_of {
+    for index, block in blocks {
+      in_same_band = blocks[..index].count(earlier => search.bands[earlier] == search.bands[block])
+      total += in_same_band * Flaw.replicates_in_one_band.cost
+    }
+  }
+
+  total
+}
+
+test "a swap's cost is the change in the total" (seed: u32) {
+  var rng = random.new(seed)
+  (sizes, counts) = ([Size(4), 4, 4, 3, 3, 2], [Size(4), 3, 3, 3, 2, 2, 1, 1, 1, 0])
+  other = grouping.deal(sizes, counts, edit rng)
+  var search = Search(grouping.deal(sizes, counts, edit rng), listed(counts.size, 2), other)
+  slots = search.groups.slots()
+  for _ in 0..30 {
+    (a, b) = (slots[rng.below(slots.size)], slots[rng.below(slots.size)])
+    if not search.groups.can_swap(a, b) { continue }
+    predicted = total_cost(search, other) + search.swap_cost(a, b)
+    search.swap(a, b)
+    expect total_cost(search, other) == predicted
+  }
+}
