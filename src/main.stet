@@ -7,6 +7,8 @@ import io
 import ./design { Direction }
 import ./field { Buffer }
 import ./field_map
+import ./labels
+import ./layout { Layout }
 import ./trial { BlockSize, Positive, Trial, Wishes }
 import ./varieties
 
@@ -21,10 +23,13 @@ data Options {
   references_per_block: Positive = 1,  // reference plots in each block, as seed and ground allow
   buffer: Buffer = 1,  // rows left out on each side of the line between watered and dry ground
   plant_along: Direction = :rows,  // the way that the planter travels
+  print: Part = :everything,  // what to print. csv has the labels as rows for a spreadsheet
 }
 
+type Part = everything | map | labels | csv
+
 Options is cli.Cli {
-  field as "FIELD", varieties as "VARIETIES", plant_along as "--plant-along"
+  field as "FIELD", varieties as "VARIETIES", plant_along as "--plant-along", print as "--print"
 }
 
 table Exit    | code: u8 {
@@ -62,6 +67,15 @@ fn warn_of_varieties_left_out(trial: Trial) {
   }
 }
 
+fn printout(layout: Layout, part: Part) -> Text {
+  match part {
+    :everything => [Part.map, :labels].map(each => printout(layout, each)).join("\n")
+    :map => field_map.draw(layout)
+    :labels => labels.sheet(layout)
+    :csv => labels.spreadsheet(layout)
+  }
+}
+
 fn run(options: Options) {
   trial = read_trial(options)
   warn_of_varieties_left_out(trial)
@@ -75,7 +89,7 @@ fn run(options: Options) {
     fail Failure { exit: :no_layout, message: "{shortage}" }
   }
 
-  io.with_stdout(add => add(field_map.draw(layout))) catch e {
+  io.with_stdout(add => add(printout(layout, options.print))) catch e {
     fail Failure { exit: :lost_output, message: "the output is incomplete: {e}" }
   }
 }

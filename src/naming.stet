@@ -27,5 +27,6 @@ pub fn layout_code(layout: Layout) -> Text {
     contents.add("{plot.variety} {layout.trial.varieties[plot.variety].name}\n")
   }
 
-  codec.hex(sha256.sha256(contents)[..4])
+  // The letter keeps a spreadsheet from reading a code such as 12e45678 as a number.
+  "L" + codec.hex(sha256.sha256(contents)[..4])
 }

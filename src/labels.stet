@@ -1,0 +1,80 @@
+// The seed packets in planting order: as labels to cut out, and as rows for a spreadsheet.
+
+import csv
+import unicode
+import ./layout { Layout }
+import ./naming
+
+const labels_across = 3
+
+const headings: List<Text> = [
+  "packet", "row", "column", "treatment", "block", "number", "variety", "reference", "seeds",
+  "layout",
+]
+
+fn label_lines(layout: Layout, index: Size, code: Str) -> List<Text> {
+  plot = layout.plots[index]
+  seeds = layout.trial.seeds_per_plot.with_noun("seed", "seeds")
+  [
+    "Packet {index + 1} of {layout.plots.size}",
+    layout.trial.varieties[plot.variety].name,
+    "variety {naming.variety_number(layout.trial, plot.variety)}, {seeds}",
+    "row {plot.at.row + 1}, column {plot.at.column + 1}",
+    "{plot.treatment.name.upper_ascii()}, block {naming.block_name(plot.treatment, plot.block)}",
+    "layout {code}",
+  ]
+}
+
+fn cutting_line(labels: Size, width: Size) -> Text {
+  "+{"-".repeat(width + 2)}".repeat(labels) + "+\n"
+}
+
+// The labels read from left to right, and then down.
+pub fn sheet(layout: Layout) -> Text {
+  code = naming.layout_code(layout)
+  labels = List.filled_by(layout.plots.size, index => label_lines(layout, index, code))
+  var width = 0
+  for label in labels {
+    for line in label { width = max(width, unicode.display_width(line)) }
+  }
+
+  var text = "SEED PACKET LABELS, layout {code}\n\n"
+  text.add(cutting_line(min(labels.size, labels_across), width))
+  for row in labels.chunks(labels_across) {
+    for line in 0..row[0].size {
+      for label in row {
+        text.add("| {label[line]}{" ".repeat(width - unicode.display_width(label[line]))} ")
+      }
+
+      text.add("|\n")
+    }
+
+    text.add(cutting_line(row.size, width))
+  }
+
+  text
+}
+
+// One row for each packet, for a mail merge or a field book.
+pub fn spreadsheet(layout: Layout) -> Text {
+  code = naming.layout_code(layout)
+  var writer = csv.Writer.for_people(',', line_ending: :lf)
+  writer.write_row(headings)
+  for index, plot in layout.plots {
+    variety = layout.trial.varieties[plot.variety]
+    writer.write_row([
+      "{index + 1}",
+      "{plot.at.row + 1}",
+      "{plot.at.column + 1}",
+      plot.treatment.name,
+      naming.block_name(plot.treatment, plot.block),
+      "{plot.variety + 1}",
+      variety.name,
+      if variety.is_reference { "yes" } else { "no" },
+      "{layout.trial.seeds_per_plot}",
+      code,
+    ])
+  }
+
+  writer.take_text()
+}
