@@ -156,8 +156,7 @@ fn Planner.drop_lone_plot(edit self, treatment: Treatment) {
 
 // Returns the watered allocation and then the dry one.
 pub fn allocate(trial: Trial, wishes: Wishes, edit rng: random.Rng) -> List<Allocation> {
-  var included = List.filled_by(trial.varieties.size, index => Size(index))
-  included.retain(variety => trial.includes(variety))
+  var included = trial.included()
   if included.size < 2 { fail Shortage.varieties(included.size) }
 
   // If the ground runs out partway through a round, those with the least seed are spared.

@@ -14,22 +14,9 @@ fn balanced(
   improve(groups, listed(counts.size, references), other, edit rng)
 }
 
-fn meetings(groups: Grouping) -> Map<(Size, Size), Int> {
-  var counts = Map<(Size, Size), Int>()
-  for block in groups.blocks {
-    for a in block {
-      for b in block {
-        if a < b { counts.increment((a, b)) }
-      }
-    }
-  }
-
-  counts
-}
-
 test "it finds the classic designs in which every pair meets exactly once" {
   (varieties, block_size, replicates) = each((7, 3, 3), (9, 3, 4), (16, 4, 5))
-  met = meetings(balanced(block_size, List.filled(varieties, Size(replicates)), 0))
+  met = balanced(block_size, List.filled(varieties, Size(replicates)), 0).meetings()
   expect met.size == varieties * (varieties - 1) / 2 and met.values().all(count => count == 1)
 }
 
@@ -47,18 +34,18 @@ test "a variety's two plots are at different ends, and it has new neighbors when
   dry = balanced(4, counts, 0, other: watered)
   for groups in [watered, dry] {
     expect groups.blocks_of.all(blocks => blocks.count(block => block < 8) == 1)
-    expect meetings(groups).values().all(count => count == 1)
+    expect groups.meetings().values().all(count => count == 1)
   }
 
-  expect not Set.of(meetings(watered).keys()).has_any(Set.of(meetings(dry).keys()))
+  expect not Set.of(watered.meetings().keys()).has_any(Set.of(dry.meetings().keys()))
 }
 
 // Looks at every two plots, as the table of flaws describes.
 fn total_cost(search: Search, other: Grouping) -> Int {
   groups = search.groups
-  met_elsewhere = meetings(other)
+  met_elsewhere = other.meetings()
   var total = 0
-  for (a, b), count in meetings(groups) {
+  for (a, b), count in groups.meetings() {
     total += count * (count - 1) / 2 * Flaw.pair_meets_again.cost
     total += count * (met_elsewhere.get((a, b)) else 0) * Flaw.pair_met_in_other_treatment.cost
     if b < 2 { total += count * Flaw.references_in_one_block.cost }

@@ -103,3 +103,36 @@ pub fn Grouping.are_linked(self, from: Size, to: Size) -> Bool {
 
   is_reached[to]
 }
+
+// How many shared varieties it takes to get from this block to the farthest one that it's linked
+// to.
+pub fn Grouping.longest_chain_from(self, start: Size) -> Int {
+  var blocks = Set.of([start]), varieties = Set<Size>(), frontier: List<Size> = [start], links = 0
+  loop {
+    var next = List<Size>()
+    for variety in frontier.flat_map(block => @blocks[block]) {
+      if not varieties.add(variety) { continue }
+      for block in @blocks_of[variety] {
+        if blocks.add(block) { next.push(block) }
+      }
+    }
+
+    if next.is_empty() { return links }
+    frontier = next
+    links += 1
+  }
+}
+
+// How many blocks each pair of varieties shares, for those that share any. The lower comes first.
+pub fn Grouping.meetings(self) -> Map<(Size, Size), Int> {
+  var counts = Map<(Size, Size), Int>()
+  for block in @blocks {
+    for a in block {
+      for b in block {
+        if a < b { counts.increment((a, b)) }
+      }
+    }
+  }
+
+  counts
+}

@@ -36,3 +36,15 @@ test "blocks are linked through other blocks" {
   grouping = Grouping.of([[0, 1], [2, 3], [1, 2], [4, 5]], 6)
   expect grouping.are_linked(0, 1) and grouping.are_linked(3, 3) and not grouping.are_linked(0, 3)
 }
+
+test "a chain's length is by the shortest way" {
+  grouping = Grouping.of([[0, 1], [1, 2], [2, 3], [3, 0], [3, 4]], 5)
+  expect [0, 1, 2, 3, 4].map(block => grouping.longest_chain_from(block)) == [2, 2, 2, 2, 2]
+  expect Grouping.of([[0, 1], [1, 2], [2, 3], [3, 4]], 5).longest_chain_from(0) == 3
+  expect Grouping.of([[0, 1]], 2).longest_chain_from(0) == 0
+}
+
+test "meetings are counted whichever variety comes first" {
+  expect Grouping.of([[0, 1, 2], [2, 1]], 3).meetings()
+    == Map.of_pairs([((Size(0), Size(1)), 1), ((0, 2), 1), ((1, 2), 2)])
+}

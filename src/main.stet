@@ -9,6 +9,7 @@ import ./field { Buffer }
 import ./field_map
 import ./labels
 import ./layout { Layout }
+import ./report
 import ./trial { BlockSize, Positive, Trial, Wishes }
 import ./varieties
 
@@ -26,10 +27,18 @@ data Options {
   print: Part = :everything,  // what to print. csv has the labels as rows for a spreadsheet
 }
 
-type Part = everything | map | labels | csv
+type Part = everything | map | labels | report | csv
 
 Options is cli.Cli {
   field as "FIELD", varieties as "VARIETIES", plant_along as "--plant-along", print as "--print"
+}
+
+fn Options.wishes(self) -> Wishes {
+  Wishes {
+    block_size: @block_size,
+    replicates: @replicates,
+    references_per_block: @references_per_block,
+  }
 }
 
 table Exit    | code: u8 {
@@ -67,11 +76,13 @@ fn warn_of_varieties_left_out(trial: Trial) {
   }
 }
 
-fn printout(layout: Layout, part: Part) -> Text {
+fn printout(layout: Layout, options: Options, part: Part) -> Text {
   match part {
-    :everything => [Part.map, :labels].map(each => printout(layout, each)).join("\n")
+    :everything =>
+      [Part.map, :labels, :report].map(each => printout(layout, options, each)).join("\n")
     :map => field_map.draw(layout)
     :labels => labels.sheet(layout)
+    :report => report.write(layout, options.wishes(), options.random_seed)
     :csv => labels.spreadsheet(layout)
   }
 }
@@ -79,17 +90,12 @@ fn printout(layout: Layout, part: Part) -> Text {
 fn run(options: Options) {
   trial = read_trial(options)
   warn_of_varieties_left_out(trial)
-  wishes = Wishes {
-    block_size: options.block_size,
-    replicates: options.replicates,
-    references_per_block: options.references_per_block,
-  }
-
+  wishes = options.wishes()
   layout = design.design(trial, wishes, options.plant_along, options.random_seed) catch shortage {
     fail Failure { exit: :no_layout, message: "{shortage}" }
   }
 
-  io.with_stdout(add => add(printout(layout, options.print))) catch e {
+  io.with_stdout(add => add(printout(layout, options, options.print))) catch e {
     fail Failure { exit: :lost_output, message: "the output is incomplete: {e}" }
   }
 }

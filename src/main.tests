@@ -73,7 +73,7 @@ test "a bad option exits with 2" with scenarios {
 
 test "the parts that are printed separately are those of a full run" with scenarios {
   with_tool(() => {
-    parts = ["map", "labels"].map(part => run_command("{usual} --print {part}").stdout)
+    parts = ["map", "labels", "report"].map(part => run_command("{usual} --print {part}").stdout)
     expect run_command(usual) == CommandResult { stdout: parts.join("\n") }
     expect run_command("{usual} --print csv").stdout.starts_with("packet,row,column,")
   })

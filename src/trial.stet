@@ -26,6 +26,10 @@ pub fn Trial.includes(self, variety: Size) -> Bool {
   @packets(variety) >= 2
 }
 
+pub fn Trial.included(self) -> List<Size> {
+  List.filled_by(@varieties.size, index => Size(index)).filter(variety => @includes(variety))
+}
+
 // The design that the student would like. Unlike the rules of a Layout, these give way when seed
 // or ground runs short.
 pub data Wishes {

@@ -1,0 +1,149 @@
+// The balance report. Its figures are counted from the finished layout, and not taken from the
+// steps that made it.
+
+import unicode { Align }
+import ./field { Position, Treatment }
+import ./grouping { Grouping }
+import ./layout { Layout }
+import ./naming
+import ./trial { Trial, Wishes }
+
+fn grouping_of(layout: Layout, treatment: Treatment) -> Grouping {
+  var blocks = List<List<Size>>()
+  for plot in layout.plots {
+    if plot.treatment != treatment { continue }
+    blocks.grow_to(plot.block + 1, [])
+    blocks[plot.block].push(plot.variety)
+  }
+
+  Grouping.of(blocks, layout.trial.varieties.size)
+}
+
+// A table with a column for each treatment.
+type Comparison { groupings: List<Grouping>, rows: List<List<Text>> = [["", "watered", "dry"]] }
+
+fn Comparison.add(edit self, label: Str, figure: fn(Treatment, Grouping) -> Text) {
+  var row: List<Text> = [label]
+  for treatment in Treatment.all { row.push(figure(treatment, @groupings[Int(treatment)])) }
+  @rows.push(row)
+}
+
+// Adds a row for each value that occurs, with how often it does.
+fn Comparison.add_tally(edit self, label: fn(Int) -> Text, values: fn(Grouping) -> List<Int>) {
+  var tally = Map<Int, [Int; 2]>()
+  for column, groups in @groupings {
+    for value in values(groups) { tally.get_or_insert(value, [0, 0])[column] += 1 }
+  }
+
+  for value in tally.keys().sorted() {
+    @rows.push(["  {label(value)}", "{tally[value][0]}", "{tally[value][1]}"])
+  }
+}
+
+fn count_positions(trial: Trial, is_counted: fn(Position) -> Bool) -> Int {
+  var count = 0
+  for row in 0..trial.field.rows.size {
+    for column in 0..trial.field.width {
+      if is_counted(Position { row, column }) { count += 1 }
+    }
+  }
+
+  count
+}
+
+fn add_ground(edit figures: Comparison, trial: Trial) {
+  figures.add("Plots sown", (_, groups) => "{groups.slots().size}")
+  figures.add("Spare plots", (treatment, groups) => {
+    room = count_positions(trial, at => trial.field.trial_treatment(at, trial.buffer) == treatment)
+    "{room - groups.slots().size}"
+  })
+
+  figures.add("Buffer plots", (treatment, _) => {
+    buffers = count_positions(trial, at => {
+      trial.field.ground(at) == :usable(treatment)
+        and trial.field.trial_treatment(at, trial.buffer) is none
+    })
+
+    "{buffers}"
+  })
+}
+
+fn add_blocks(edit figures: Comparison, trial: Trial) {
+  figures.add("Blocks", (_, groups) => "{groups.blocks.size}")
+  figures.add_tally(
+    size => "of {size} plots",
+    groups => groups.blocks.map(block => Int(block.size)),
+  )
+  figures.add_tally(
+    count => "with {count.with_noun("reference", "references")}",
+    groups => {
+      groups.blocks.map(block => Int(block.count(variety => trial.varieties[variety].is_reference)))
+    },
+  )
+
+  figures.add("Most links needed to join two blocks", (_, groups) => {
+    var longest = 0
+    for block in 0..groups.blocks.size { longest = max(longest, groups.longest_chain_from(block)) }
+    "{longest}"
+  })
+}
+
+fn add_varieties(edit figures: Comparison, trial: Trial) {
+  included = trial.included()
+  others = included.filter(variety => not trial.varieties[variety].is_reference)
+  figures.add("Varieties other than references", (_, _) => "{others.size}")
+  figures.add_tally(
+    count => "with {count.with_noun("plot", "plots")}",
+    groups => { others.map(variety => Int(groups.blocks_of[variety].size)) },
+  )
+
+  pairs = included.size * (included.size - 1) / 2
+  figures.add("Pairs of varieties", (_, _) => "{pairs}")
+  figures.add("  sharing no block", (_, groups) => "{pairs - groups.meetings().size}")
+  figures.add_tally(
+    count => "sharing {count.with_noun("block", "blocks")}",
+    groups => groups.meetings().values(),
+  )
+}
+
+fn seed_table(trial: Trial, watered: Grouping, dry: Grouping) -> Text {
+  var rows: List<List<Text>> = [["no.", "variety", "watered", "dry", "seeds", "sown", "left"]]
+  for index, variety in trial.varieties {
+    (watered_plots, dry_plots) = (watered.blocks_of[index].size, dry.blocks_of[index].size)
+    sown = (watered_plots + dry_plots) * trial.seeds_per_plot
+    var row: List<Text> = [naming.variety_number(trial, index), variety.name]
+    for figure in [watered_plots, dry_plots, variety.seeds, sown, variety.seeds - sown] {
+      row.push("{figure}")
+    }
+
+    if not trial.includes(index) { row.push("left out: too little seed for two plots") }
+    rows.push(row)
+  }
+
+  unicode.format_table(rows, [Align.left, :left, :right, :right, :right, :right, :right])
+}
+
+pub fn write(layout: Layout, wishes: Wishes, random_seed: Int) -> Text {
+  trial = layout.trial
+  (watered, dry) = (grouping_of(layout, :watered), grouping_of(layout, :dry))
+  var figures = Comparison { groupings: [watered, dry] }
+  add_ground(edit figures, trial)
+  add_blocks(edit figures, trial)
+  add_varieties(edit figures, trial)
+  dry_meetings = dry.meetings()
+  repeated = watered.meetings().count((pair, _) => dry_meetings.has(pair))
+
+  """
+    BALANCE REPORT, layout {naming.layout_code(layout)}
+
+    Random seed {random_seed}, seeds per plot {trial.seeds_per_plot}, buffer {trial.buffer}
+    Asked for: block size {wishes.block_size}, replicates {wishes.replicates}, references per block {wishes.references_per_block}
+    Varieties included: {trial.included().size} of {trial.varieties.size}
+
+    {unicode.format_table(figures.rows, [Align.left, :right, :right])}
+    Pairs sharing a block under both treatments: {repeated}
+
+    Plots and seed of each variety
+    {seed_table(trial, watered, dry)}
+    """
+}
