@@ -2,6 +2,7 @@
 // steps that made it.
 
 import unicode { Align }
+import ./efficiency
 import ./field { Position, Treatment }
 import ./grouping { Grouping }
 import ./layout { Layout }
@@ -130,6 +131,7 @@ pub fn write(layout: Layout, wishes: Wishes, random_seed: Int) -> Text {
   add_ground(edit figures, trial)
   add_blocks(edit figures, trial)
   add_varieties(edit figures, trial)
+  figures.add("Efficiency factor (at most 1)", (_, groups) => efficiency.factor(groups).to_fixed(3))
   dry_meetings = dry.meetings()
   repeated = watered.meetings().count((pair, _) => dry_meetings.has(pair))
 

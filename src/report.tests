@@ -9,20 +9,21 @@ test "the report counts what the layout has" {
     Asked for: block size 3, replicates 2, references per block 1
     Varieties included: 4 of 5
 
-                                          watered  dry
-    Plots sown                                  5    5
-    Spare plots                                 3    0
-    Buffer plots                                5    5
-    Blocks                                      2    2
-      of 2 plots                                1    1
-      of 3 plots                                1    1
-      with 1 reference                          2    2
-    Most links needed to join two blocks        1    1
-    Varieties other than references             3    3
-      with 1 plot                               3    3
-    Pairs of varieties                          6    6
-      sharing no block                          2    2
-      sharing 1 block                           4    4
+                                          watered    dry
+    Plots sown                                  5      5
+    Spare plots                                 3      0
+    Buffer plots                                5      5
+    Blocks                                      2      2
+      of 2 plots                                1      1
+      of 3 plots                                1      1
+      with 1 reference                          2      2
+    Most links needed to join two blocks        1      1
+    Varieties other than references             3      3
+      with 1 plot                               3      3
+    Pairs of varieties                          6      6
+      sharing no block                          2      2
+      sharing 1 block                           4      4
+    Efficiency factor (at most 1)           0.682  0.682
 
     Pairs sharing a block under both treatments: 4
 
