@@ -1,4 +1,5 @@
 // These tests run the real main on a simulated machine.
+import csv
 import server/scenarios { CommandResult, run_command, write_file }
 
 const drawing = "WWWWW\nWWwWW\nWWWWW\nDDDDD\nDDDDD\nDDDDD\n"
@@ -76,5 +77,69 @@ test "the parts that are printed separately are those of a full run" with scenar
     parts = ["map", "labels", "report"].map(part => run_command("{usual} --print {part}").stdout)
     expect run_command(usual) == CommandResult { stdout: parts.join("\n") }
     expect run_command("{usual} --print csv").stdout.starts_with("packet,row,column,")
+  })
+}
+
+// Returns what a line of the map has under this column's number.
+fn under_column(map: [Str], line: Int, column: Int) -> Str {
+  start = map[3].bytes.find_bytes(" {column} ") else map[3].size - "{column}".size - 1
+  map[line][start + 1..].cut(' ').0
+}
+
+// Returns the name of the block whose line passes over this plot.
+fn block_on_map(map: [Str], row: Int, column: Int) -> Str {
+  over = under_column(map, 2 * row + 2, column)
+  if over.starts_with("-") { block_on_map(map, row, column - 1) } else { over.trim_chars("-") }
+}
+
+// Returns each label's lines, in reading order.
+fn cut_out(sheet: Str) -> List<List<Text>> {
+  var cut = List<List<Text>>()
+  for strip in sheet.lines().filter(line => line.starts_with("|")).chunks(6) {
+    for across in 1..strip[0].count("|") {
+      cut.push(strip.map(line => "{line.split('|').list()[across].trim()}"))
+    }
+  }
+
+  cut
+}
+
+data Packet { packet: Int, row: Int, column: Int, treatment: Text, block: Text, variety: Text }
+Packet is csv.Csv
+
+test "the map, the labels and the report agree on every packet" (random_seed: Int) with scenarios {
+  with_tool(() => {
+    write_file("field.txt", "WWWWWDDDDDDD\nWwWWWDDDDdDD\n.WWWWDDDDDDD\n")
+    command = usual.replace("--random-seed 1", "--random-seed={random_seed}")
+    [map, sheet, balance, rows] = ["map", "labels", "report", "csv"].map(
+      part => run_command("{command} --print {part}").stdout
+    ) else panic("there are four parts")
+    packets = csv.decode<Packet>(rows, ',')
+    cut = cut_out(sheet)
+    expect cut.size == packets.size and packets.size >= 12
+
+    for index, (name, number, seeds) in [
+      ("Check", "1*", 500),
+      ("Alba", "2", 40),
+      ("Bruma", "3", 25),
+      ("Cierzo", "4", 99),
+      ("Duna", "5", 60),
+    ] {
+      own = packets.filter(packet => packet.variety == name)
+      for packet in own {
+        expect under_column(map.lines(), 2 * packet.row + 3, packet.column) == number
+        expect block_on_map(map.lines(), packet.row, packet.column) == packet.block
+        expect packet.treatment == if packet.column <= 5 { "watered" } else { "dry" }
+        expect cut[packet.packet - 1][..5].join("; ")
+          == "Packet {packet.packet} of {packets.size}; {name}; variety {number}, 10 seeds; "
+            + "row {packet.row}, column {packet.column}; "
+            + "{packet.treatment.upper_ascii()}, block {packet.block}"
+      }
+
+      (watered, sown) = (own.count(packet => packet.treatment == "watered"), 10 * own.size)
+      expect 0 < watered < own.size and sown <= seeds
+      expect balance.lines().last_items(5)[index].words().list().join(" ")
+        == "{number} {name} {watered} {own.size - watered} {seeds} {sown} {seeds - sown}"
+    }
   })
 }

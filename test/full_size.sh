@@ -1,0 +1,80 @@
+#!/bin/sh
+# Runs the built program on 200 varieties, as the spec describes, and then on five times as many.
+set -eu
+
+fail() { echo "$1"; exit 1; }
+
+# Writes the files for this many varieties. Four are references, and the rest have from 10 to 209
+# seeds. The field has a watered half above a dry half, and scattered rocks.
+make_trial() {
+  awk -v count="$1" 'BEGIN {
+    print "variety,seeds,reference"
+    for (n = 1; n <= count; n++) print "line-" n "," (n <= 4 ? count * 10 ",yes" : 10 + n * 37 % 200 ",")
+  }' > varieties.csv
+  awk -v rows="$(($1 / 5))" 'BEGIN {
+    for (row = 1; row <= rows; row++) {
+      for (column = 1; column <= 25; column++) {
+        mark = row <= rows / 2 ? "W" : "D"
+        printf "%s", ((row * 31 + column * 17) % 41 == 0 ? tolower(mark) : mark)
+      }
+      print ""
+    }
+  }' > field.txt
+}
+
+lay_out() { "$PROGRAM" field.txt varieties.csv --seeds-per-plot 20 --random-seed 2027 "$@" 2> warnings; }
+
+# Checks the packets against the two input files, with none of the program's code.
+check_packets() {
+  awk -F, -v middle="$(($1 / 10))" '
+    function root(node) { while (node in parent) node = parent[node]; return node }
+    function complain(problem) { print problem; is_bad = 1 }
+    FILENAME == "field.txt" { marks[FNR] = $0; next }
+    FNR == 1 { next }
+    FILENAME == "varieties.csv" { seeds[$1] = $2; next }
+    {
+      if (substr(marks[$2], $3, 1) != ($4 == "dry" ? "D" : "W")) complain("wrong ground: " $0)
+      if ($2 == middle || $2 == middle + 1) complain("in the buffer: " $0)
+      if (taken[$2, $3]++) complain("sown twice: " $0)
+      sown[$7] += $9
+      plots[$7, $4]++
+      references[$5] += ($8 == "yes")
+      count = split(members[$5], others, " ")
+      for (n = 1; n <= count; n++) {
+        if (met[$4, others[n], $7]++ + met[$4, $7, others[n]]++) complain("met before: " $0)
+      }
+      members[$5] = members[$5] " " $7
+      if (root($5) != root($4 $7)) { joined = root($4 $7); parent[joined] = root($5) }
+    }
+    END {
+      for (name in seeds) {
+        if (sown[name] > seeds[name]) complain("too much seed: " name)
+        is_in_both = plots[name, "watered"] > 0 && plots[name, "dry"] > 0
+        if (seeds[name] >= 40 ? !is_in_both : sown[name] > 0) complain("wrong treatments: " name)
+      }
+      for (block in members) {
+        if (references[block] != 1) complain("not one reference: " block)
+        if (root(block) != root(substr(block, 1, 1) 1)) complain("not linked: " block)
+      }
+      exit is_bad
+    }' field.txt varieties.csv packets.csv
+}
+
+for count in 1000 200; do
+  make_trial "$count"
+  lay_out --print csv > packets.csv
+  check_packets "$count"
+done
+
+lay_out > first
+lay_out > second
+cmp first second
+
+# A student may need last year's map again. If this code changes, old random seeds give new maps.
+[ "$(head -n 1 first)" = "FIELD MAP, layout L5561fe04" ] || fail "the map has changed: $(head -n 1 first)"
+
+if [ -c /dev/full ]; then
+  code=0
+  lay_out > /dev/full || code=$?
+  [ "$code" = 3 ] || fail "expected exit code 3 for lost output, but got $code"
+fi
