@@ -17,3 +17,26 @@
 5. No variety is in the same block twice.
 6. The same files, options and random seed give me the same map.
 7. The map, the labels and the report all describe the same layout.
+
+## Other rules that a user would notice
+- A variety with too little seed for two plots is left out, even if it's a reference. It's named on
+  standard error and in the report, and the exit code is still 0.
+- Seed and ground go first to one plot of each variety per treatment, then to linking the blocks,
+  then to references, and last to replicates. If the ground runs out, varieties with more seed get
+  the remaining replicates.
+- A variety gets more plots than `--replicates` only if it's a reference, or to link the blocks.
+- References take turns in the blocks. The list needn't have any, but with no references and few
+  replicates the links are long chains, and the efficiency factor is low.
+- A variety's odd packet goes to the treatment that has fewer plots so far.
+- The search avoids these, worst first: references crowded into one block, a pair that meets again,
+  varieties with a single plot crowded into one block, a pair that also meets under the other
+  treatment, and a variety's plots at the same end of its treatment's ground.
+- A block has at least two plots. It may turn into the next row, and may step over a gap of up to
+  two plots, whether that's unusable ground or a track. A plot that can't join a block that way is
+  spare, so a very broken field holds a little less than its usable plots.
+- Spare ground is left toward the bottom of each zone, and separate zones share the blocks.
+- The buffer counts diagonals, and counts from a zone's unusable spots too. A track between the
+  zones counts toward its width.
+- Names that differ only in case or in spaces at their ends are the same variety, and are refused.
+- The list's order is part of the input, so sorting it differently gives another map.
+- In the CSV output, a name that a spreadsheet would run as a formula gets a `'` in front.
