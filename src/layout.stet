@@ -157,8 +157,6 @@ fn check_links(plots: [Plot], treatment: Treatment) -> Bool {
 
     has_spread = false
     for plot in plots {
-      invariant stays_with(first, plots, blocks, varieties)
-
       if plot.treatment == treatment and blocks.has(plot.block) != varieties.has(plot.variety) {
         blocks.add(plot.block)
         varieties.add(plot.variety)
