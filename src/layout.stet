@@ -92,7 +92,7 @@ pub fn accept(take trial: Trial, take plots: List<Plot>) -> Layout {
 }
 
 fn check_seed(trial: Trial, plots: [Plot]) -> Bool {
-  claim if result { has_enough_seed(trial, plots) }
+  claim result == has_enough_seed(trial, plots)
 
   for variety in 0..trial.varieties.size {
     if plots.count(plot => plot.variety == variety) > trial.packets(variety) { return false }
@@ -102,7 +102,7 @@ fn check_seed(trial: Trial, plots: [Plot]) -> Bool {
 }
 
 fn check_treatments(trial: Trial, plots: [Plot]) -> Bool {
-  claim if result { has_both_treatments(trial, plots) }
+  claim result == has_both_treatments(trial, plots)
 
   for variety in 0..trial.varieties.size {
     is_watered = plots.any(plot => plot.variety == variety and plot.treatment == :watered)
@@ -114,13 +114,13 @@ fn check_treatments(trial: Trial, plots: [Plot]) -> Bool {
 }
 
 fn check_ground(trial: Trial, plots: [Plot]) -> Bool {
-  claim if result { is_on_suitable_ground(trial, plots) }
+  claim result == is_on_suitable_ground(trial, plots)
 
   plots.all(plot => trial.field.trial_treatment(plot.at, trial.buffer) == plot.treatment)
 }
 
 fn check_repeats(plots: [Plot]) -> Bool {
-  claim if result { has_no_repeats(plots) }
+  claim result == has_no_repeats(plots)
 
   var positions = Set<Position>(), entries = Set<(Treatment, Size, Size)>()
   for plot in plots {
