@@ -59,3 +59,9 @@ test can_fill {
   [3, 3, 2], [4, 2, 2]    => false
   [4, 4, 2], [3, 3, 3, 1] => false
 }
+
+test "broken ground makes more blocks, and so takes more of the spare packets" {
+  drawing = "WWWW.DD...DD...DD"
+  expect counts(trial_of(drawing, [], [4, 2, 2, 2])) == "1 1 1 1 / 3 1 1 1"
+  expect counts(trial_of(drawing, [], [3, 2, 2, 2])) fails :seed(2, 1)
+}
