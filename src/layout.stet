@@ -5,12 +5,17 @@ import ./field { Position, Treatment }
 import ./trial { Plot, Trial }
 
 pub type Layout { pub readonly trial: Trial, pub readonly plots: List<Plot> }
-  claim names_real_varieties(@trial, @plots)
-  claim has_enough_seed(@trial, @plots)
-  claim has_both_treatments(@trial, @plots)
-  claim is_on_suitable_ground(@trial, @plots)
-  claim has_no_repeats(@plots)
-  claim is_linked(@plots, :watered) and is_linked(@plots, :dry)
+  claim keeps_every_rule(@trial, @plots)
+
+spec fn keeps_every_rule(trial: Trial, plots: [Plot]) -> Bool {
+  names_real_varieties(trial, plots)
+    and has_enough_seed(trial, plots)
+    and has_both_treatments(trial, plots)
+    and is_on_suitable_ground(trial, plots)
+    and has_no_repeats(plots)
+    and is_linked(plots, :watered)
+    and is_linked(plots, :dry)
+}
 
 spec fn names_real_varieties(trial: Trial, plots: [Plot]) -> Bool {
   every plot in plots { plot.variety < trial.varieties.size }
@@ -51,7 +56,7 @@ spec fn has_no_repeats(plots: [Plot]) -> Bool {
 }
 
 // Whether no variety is in both a block of the group and a block outside it.
-spec fn is_isolated(plots: [Plot], treatment: Treatment, group: Set<Int>) -> Bool {
+spec fn is_isolated(plots: [Plot], treatment: Treatment, group: Set<Size>) -> Bool {
   every a in plots {
     every b in plots {
       if a.treatment == treatment and b.treatment == treatment and a.variety == b.variety {
@@ -64,7 +69,7 @@ spec fn is_isolated(plots: [Plot], treatment: Treatment, group: Set<Int>) -> Boo
 // However the treatment's blocks are split in two, the two groups share a variety. That's the same
 // as saying that a chain of shared varieties leads from any block to any other.
 spec fn is_linked(plots: [Plot], treatment: Treatment) -> Bool {
-  every group: Set<Int> {
+  every group: Set<Size> {
     if is_isolated(plots, treatment, group) {
       every a in plots {
         every b in plots {
@@ -80,6 +85,7 @@ spec fn is_linked(plots: [Plot], treatment: Treatment) -> Bool {
 pub type BrokenRule = unknown_variety | seed | treatments | ground | repeat | links
 
 pub fn accept(take trial: Trial, take plots: List<Plot>) -> Layout {
+  claim succeeds == keeps_every_rule(old trial, old plots)
   claim if succeeds { result.plots == old plots and result.trial == old trial }
 
   if plots.any(plot => plot.variety >= trial.varieties.size) { fail BrokenRule.unknown_variety }
@@ -133,7 +139,7 @@ fn check_repeats(plots: [Plot]) -> Bool {
 
 // No isolated group separates the first plot's block from the blocks and varieties reached so far.
 spec fn stays_with(first: Plot, plots: [Plot], blocks: Set<Size>, varieties: Set<Size>) -> Bool {
-  every group: Set<Int> {
+  every group: Set<Size> {
     if is_isolated(plots, first.treatment, group) {
       every plot in plots {
         if plot.treatment == first.treatment
@@ -147,7 +153,7 @@ spec fn stays_with(first: Plot, plots: [Plot], blocks: Set<Size>, varieties: Set
 
 // Spreads out from one block, through its varieties to their other blocks, and so on.
 fn check_links(plots: [Plot], treatment: Treatment) -> Bool {
-  claim if result { is_linked(plots, treatment) }
+  claim result == is_linked(plots, treatment)
 
   first = plots.first_where(plot => plot.treatment == treatment) else return true
   var blocks = Set<Size>(), varieties = Set<Size>(), has_spread = true
@@ -155,8 +161,15 @@ fn check_links(plots: [Plot], treatment: Treatment) -> Bool {
   while has_spread {
     invariant stays_with(first, plots, blocks, varieties)
 
+    // Once nothing spreads, the blocks that were reached share no variety with any that weren't.
+    invariant blocks.has(first.block) and (has_spread or is_isolated(plots, treatment, blocks))
+
     has_spread = false
-    for plot in plots {
+    for index, plot in plots {
+      invariant has_spread or every seen in plots[..index] {
+        if seen.treatment == treatment { blocks.has(seen.block) == varieties.has(seen.variety) }
+      }
+
       if plot.treatment == treatment and blocks.has(plot.block) != varieties.has(plot.variety) {
         blocks.add(plot.block)
         varieties.add(plot.variety)

@@ -1,3 +1,4 @@
+import random
 import ./field
 import ./varieties { Variety }
 
@@ -57,4 +58,22 @@ test "a layout that misuses the ground is refused" {
 test "blocks that are linked only in the other treatment are refused" {
   link = each(2, 6)
   expect accept_changed((edit plots) => { plots.remove(link) }) fails :links
+}
+
+test "a chain is followed whatever order its plots are in, and a missing link is noticed" (
+  seed: u32,
+) {
+  var plots = List.filled_by(12, column => Plot {
+    at: Position { row: 0, column },
+    treatment: :dry,
+    block: column / 2,
+    variety: (column + 1) / 2,
+  })
+
+  var rng = random.new(seed)
+  rng.shuffle(edit plots)
+  expect check_links(plots, :dry)
+  for link in 1..11 {
+    expect not check_links(plots.filter(plot => plot.at.column != link), :dry)
+  }
 }
