@@ -47,10 +47,42 @@ table ground_of(mark: Char) -> Ground? {
   else => none
 }
 
-fn parse_row(marks: Str, line: Int) -> List<Ground> {
+// The key to the drawing, as the README gives it.
+spec fn mark_for(ground: Ground) -> Char {
+  match ground {
+    :usable(zone) => if zone == :watered { 'W' } else { 'D' }
+    :unusable(zone) => if zone == :watered { 'w' } else { 'd' }
+    :outside => '.'
+  }
+}
+
+spec fn is_drawn_as(row: [Ground], marks: [Char]) -> Bool {
+  row.size == marks.size and every column, ground in row { mark_for(ground) == marks[column] }
+}
+
+spec fn are_known(marks: [Char]) -> Bool {
+  every mark in marks { mark is 'W' | 'D' | 'w' | 'd' | '.' }
+}
+
+// What's on a line, without its comment and its spaces.
+spec fn marks_on(line: Str) -> [Char] {
+  line.cut('#').0.trim().chars.remaining().filter(mark => mark != ' ')
+}
+
+spec fn drawn_rows(lines: [Str]) -> [List<Char>] {
+  lines.map(line => marks_on(line)).filter(marks => marks.size > 0)
+}
+
+spec fn is_grid(drawn: [List<Char>]) -> Bool {
+  drawn.size > 0 and every marks in drawn { are_known(marks) and marks.size == drawn[0].size }
+}
+
+fn parse_row(marks: [Char], line: Int) -> List<Ground> {
+  claim succeeds == are_known(marks)
+  claim if succeeds { is_drawn_as(result, marks) }
+
   var row = List<Ground>()
-  for mark in marks.chars {
-    if mark == ' ' { continue }
+  for mark in marks {
     row.push(ground_of(mark) else fail FieldError.unknown_mark(line, "{mark}"))
   }
 
@@ -59,10 +91,28 @@ fn parse_row(marks: Str, line: Int) -> List<Ground> {
 
 // Reads a drawing that has a line for each row of plots, and a mark for each plot.
 pub fn parse(drawing: Str) -> Field {
+  spec drawn = drawn_rows(drawing.lines())
+  claim succeeds == is_grid(drawn)
+  claim if succeeds {
+    result.rows.size == drawn.size and every at, row in result.rows { is_drawn_as(row, drawn[at]) }
+  }
+
+  lines = drawing.lines()
   var rows = List<List<Ground>>(), width: Size = 0
-  for index, line in drawing.trim_prefix("\u{feff}").lines() {
+  for index, line in lines {
+    spec done = drawn_rows(lines[..index])
+
+    invariant rows.size == done.size and every at, each in rows { is_drawn_as(each, done[at]) }
+    invariant rows.is_empty() or (drawn.size > 0 and width == drawn[0].size)
+    invariant every each in done { are_known(each) and each.size == width }
+
+    prove drawn == drawn_rows(lines[..index + 1]) + drawn_rows(lines[index + 1..])
+    prove if marks_on(line).size > 0 {
+      drawn.size > done.size and drawn[done.size] == marks_on(line)
+    }
+
     (marks, _) = line.cut('#')
-    row = parse_row(marks.trim(), index + 1)
+    row = parse_row(marks.trim().char_list().filter(mark => mark != ' '), index + 1)
     if row.is_empty() { continue }
     if rows.is_empty() { width = row.size }
     if row.size != width { fail FieldError.uneven_row(index + 1, row.size, width) }
