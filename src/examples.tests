@@ -1,9 +1,12 @@
 // Trials for the other tests to share.
 
+import random
 import ./field { Position, Treatment }
 import ./layout { Layout }
 import ./trial { Plot, Trial }
 import ./varieties { Variety }
+
+pub fn one_of(choices: [Str], edit rng: random.Rng) -> Text { choices[rng.below(choices.size)] }
 
 // A field that's watered at the top and dry at the bottom, with a track between.
 pub fn open_field(rows_each: Size, width: Size) -> Text {

@@ -1,4 +1,5 @@
 import random
+import ./examples { one_of }
 
 test "each mark is read, and spaces, comments and blank lines aren't plots" {
   field = parse("\u{feff}# north\r\nW w .\r\n\r\nDdD  # the gate\r\n")
@@ -21,8 +22,6 @@ const key: List<(Ground, Text)> = [
   (:unusable(:dry), "d"),
   (:outside, "."),
 ]
-
-fn one_of(choices: [Str], edit rng: random.Rng) -> Text { choices[rng.below(choices.size)] }
 
 test "any field reads back however it's typed, and a bad last row is found by its line" (
   seed: Int,

@@ -1,4 +1,6 @@
 import csv
+import random
+import ./examples { one_of }
 
 const heading = "variety,seeds,reference\n"
 
@@ -25,4 +27,83 @@ test "a mistake in the list is refused with its line" {
 test "a seed count is never guessed" {
   seeds = each("", "-1", "2.5", "1 200", "lots", "9000000000000000000", "99999999999999999999")
   expect parse(heading + "a,{seeds},") fails ListError { line: 2, problem: :bad_seeds }
+}
+
+test "another column may be repeated, but not one of the three" {
+  expect parse("notes,variety,seeds,reference,notes\nx,a,4,,y") == [Variety { name: "a", seeds: 4 }]
+  expect parse("variety,seeds,reference,Seeds\na,4,,9") fails csv.ParseError {
+    line: 1,
+    kind: :duplicate_column,
+  }
+}
+
+test "the heading is found despite a no-break space, or commas in a list that has semicolons" {
+  text = each(
+    "variety\u{a0},seeds,reference\na,4,",
+    "origin, year;notes;variety;seeds;grams;reference\nPeru, 2026;\"two\nlines\";a;4;1,5;",
+  )
+  expect parse(text) == [Variety { name: "a", seeds: 4 }]
+}
+
+fn draw_variety(number: Int, edit rng: random.Rng) -> Variety {
+  stem = one_of(["", "PI-", "Añil, ", "a;b|", "\"Oro\" ", "越光", "#", "=", "yes "], edit rng)
+  Variety {
+    name: "{stem}{number}",
+    seeds: rng.between(0, 1 << rng.between(0, 56)),
+    is_reference: rng.chance(0.3),
+  }
+}
+
+// The other columns hold what could pass for a seed count or a reference.
+fn typed_cell(variety: Variety, column: Str, edit rng: random.Rng) -> Text {
+  match column {
+    "variety" => variety.name
+    "seeds" => one_of(["", "0"], edit rng) + "{variety.seeds}"
+    "reference" if variety.is_reference => one_of(["yes", "Yes", "YES"], edit rng)
+    "reference" => one_of(["", "no", "NO"], edit rng)
+    else => one_of(["", "77", "yes", "1,5", "dry; late", "two\nlines"], edit rng)
+  }
+}
+
+fn typed_row(cells: [Text], separator: Str, edit rng: random.Rng) -> Text {
+  var typed = List<Text>()
+  for text in cells {
+    padded = one_of(["", "", " "], edit rng) + text + one_of(["", "", " ", "\u{a0}"], edit rng)
+    needs_quotes = text.contains(separator) or text.contains("\"") or text.contains("\n")
+    quoted = "\"" + padded.replace("\"", "\"\"") + "\""
+    typed.push(if needs_quotes or rng.chance(0.2) { quoted } else { padded })
+  }
+
+  typed.join(separator) + one_of(["\n", "\r\n"], edit rng)
+}
+
+test "any list reads back however it's saved, and a bad last row is found by its line" (seed: Int) {
+  var rng = random.new(seed), columns: List<Text> = ["variety", "seeds", "reference"]
+  for _ in 0..rng.below(4) {
+    columns.push(one_of(["", "notes", "seeds 2026", "origin, year"], edit rng))
+  }
+
+  rng.shuffle(edit columns)
+  separator = one_of([",", ";", "\t"], edit rng)
+  titles = columns.map(column => one_of([column, column.upper_ascii()], edit rng))
+  var text = one_of(["", "\u{feff}"], edit rng) + typed_row(titles, separator, edit rng)
+  listed = List.filled_by(rng.below(1 << rng.between(0, 8)), index => draw_variety(index, edit rng))
+  for variety in listed {
+    if rng.chance(0.1) { text.add("\n") }
+    if rng.chance(0.1) {
+      text.add(typed_row(List.filled(columns.size, ""), separator, edit rng))
+    }
+
+    cells = columns.map(column => typed_cell(variety, column, edit rng))
+    text.add(typed_row(cells, separator, edit rng))
+  }
+
+  expect parse(text) == listed
+
+  again = rng.choice(listed) else return
+  cells = columns.map(column => typed_cell(again, column, edit rng).upper_ascii())
+  expect parse(text + typed_row(cells, separator, edit rng)) fails ListError {
+    line: text.count("\n") + 1,
+    problem: :repeated_name,
+  }
 }
