@@ -53,7 +53,16 @@ fn find_column(heading: [Text], title: Str, line: Size) -> Size {
     else fail ListError { line, problem: :missing_column }
 }
 
+spec fn says(row: [Text], columns: Columns, variety: Variety) -> Bool {
+  max(columns.name, max(columns.seeds, columns.reference)) < row.size
+    and variety.name == unicode.trim(row[columns.name])
+    and variety.seeds == value_of_digits(unicode.trim(row[columns.seeds]), 10)
+    and variety.is_reference == (unicode.trim(row[columns.reference]).lower_ascii() == "yes")
+}
+
 fn parse_variety(row: [Text], columns: Columns, line: Size) -> Variety {
+  claim if succeeds { says(row, columns, result) }
+
   name = unicode.trim(row[columns.name])
   if name.is_empty() { fail ListError { line, problem: :blank_name } }
   if name.chars.any(c => c == '\t' or c == '\n' or c.is_unsafe_to_print()) {
@@ -68,27 +77,60 @@ fn parse_variety(row: [Text], columns: Columns, line: Size) -> Variety {
   Variety { name, seeds, is_reference }
 }
 
-// Reads a spreadsheet's CSV. Other columns, and rows with nothing in them, are ignored.
-pub fn parse(text: Str) -> List<Variety> {
-  // A named_reader would refuse two of the other columns for having the same title.
-  var reader = csv.reader(text, find_separator(text))
-  if not reader.next() {
-    fail ListError { line: reader.line, problem: :missing_column }
+data Row { line: Size, cells: List<Text> }
+
+fn Row.is_blank(self) -> Bool { @cells.all(cell => cell.is_blank()) }
+
+// A named_reader would refuse two of the other columns for having the same title.
+fn read_rows(text: Str, separator: csv.Separator) -> List<Row> {
+  spec table = csv.table_of(csv.without_bom(text, true), separator)
+  claim if succeeds { csv.has_same_cells(result.map(row => row.cells), table) }
+
+  var reader = csv.reader(text, separator), rows = List<Row>()
+  while reader.next() {
+    invariant reader.separator_byte() == separator and not reader.is_exact()
+    invariant rows.size <= table.size
+      and table[rows.size..] == csv.table_of(reader.remaining(), separator)
+    invariant csv.has_same_cells(rows.map(row => row.cells), table[..rows.size])
+
+    rows.push(Row { line: reader.line, cells: reader.row })
   }
 
-  heading = copy reader.row
+  rows
+}
+
+spec fn are_titled(heading: [Text], columns: Columns) -> Bool {
+  max(columns.name, max(columns.seeds, columns.reference)) < heading.size
+    and is_title(heading[columns.name], "variety")
+    and is_title(heading[columns.seeds], "seeds")
+    and is_title(heading[columns.reference], "reference")
+}
+
+// Each row gives one variety, in order, from the columns that the heading names.
+spec fn lists(heading: Row, rows: [Row], varieties: [Variety]) -> Bool {
+  varieties.size == rows.size and any columns: Columns {
+    are_titled(heading.cells, columns)
+      and every index, row in rows { says(row.cells, columns, varieties[index]) }
+  }
+}
+
+fn parse_rows(heading: Row, rows: [Row]) -> List<Variety> {
+  claim if succeeds { lists(heading, rows, result) }
+
   columns = Columns {
-    name: find_column(heading, "variety", reader.line),
-    seeds: find_column(heading, "seeds", reader.line),
-    reference: find_column(heading, "reference", reader.line),
+    name: find_column(heading.cells, "variety", heading.line),
+    seeds: find_column(heading.cells, "seeds", heading.line),
+    reference: find_column(heading.cells, "reference", heading.line),
   }
 
   var varieties = List<Variety>(), names = Set<Text>()
-  while reader.next() {
-    line = reader.line
-    if reader.row.size != heading.size { fail csv.ParseError { line, kind: :wrong_cell_count } }
-    if reader.row.all(cell => cell.is_blank()) { continue }
-    variety = parse_variety(reader.row, columns, line)
+  for row in rows {
+    line = row.line
+    if row.cells.size != heading.cells.size {
+      fail csv.ParseError { line, kind: :wrong_cell_count }
+    }
+
+    variety = parse_variety(row.cells, columns, line)
     if not names.add(unicode.name_key(variety.name)) {
       fail ListError { line, problem: :repeated_name }
     }
@@ -97,4 +139,17 @@ pub fn parse(text: Str) -> List<Variety> {
   }
 
   varieties
+}
+
+// Reads a spreadsheet's CSV. Other columns, and rows with nothing in them, are ignored.
+pub fn parse(text: Str) -> List<Variety> {
+  claim if succeeds {
+    read_rows(text, find_separator(text)) returns saved
+      and saved.size > 0
+      and lists(saved[0], saved[1..].filter(row => not row.is_blank()), result)
+  }
+
+  rows = read_rows(text, find_separator(text))
+  heading = rows.first() else fail ListError { line: 1, problem: :missing_column }
+  parse_rows(heading, rows[1..].filter(row => not row.is_blank()))
 }

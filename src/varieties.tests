@@ -29,6 +29,10 @@ test "a seed count is never guessed" {
   expect parse(heading + "a,{seeds},") fails ListError { line: 2, problem: :bad_seeds }
 }
 
+test "an empty row is ignored, however many cells it has" {
+  expect parse(heading + " \na,4,\n,,,,\n") == [Variety { name: "a", seeds: 4 }]
+}
+
 test "another column may be repeated, but not one of the three" {
   expect parse("notes,variety,seeds,reference,notes\nx,a,4,,y") == [Variety { name: "a", seeds: 4 }]
   expect parse("variety,seeds,reference,Seeds\na,4,,9") fails csv.ParseError {
