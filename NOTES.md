@@ -5,6 +5,10 @@
   hers. The command randomizes varieties, and never a zone's treatment.
 - **What if the field can't hold every variety?** The command refuses, and says so. Which varieties
   to give up is a scientific choice, so it doesn't make it.
+- **Should a nearly full field be searched harder?** Blocks are cut from strips that wind one way,
+  as described below, and no other winding is tried. Around a pond, another can fit a variety or two
+  more, so a field may be refused though its mirror image isn't. We assume that this will do, since
+  a field that full has no room for replicates.
 - **What's sown in buffers and spare plots?** We assume a filler crop. They get none of the counted
   seed, and no labels.
 
@@ -31,9 +35,13 @@
 - The search avoids these, worst first: references crowded into one block, a pair that meets again,
   varieties with a single plot crowded into one block, a pair that also meets under the other
   treatment, and a variety's plots at the same end of its treatment's ground.
-- A block has at least two plots. It may turn into the next row, and may step over a gap of up to
-  two plots, whether that's unusable ground or a track. A plot that can't join a block that way is
-  spare, so a very broken field holds a little less than its usable plots.
+- A block is a piece of a strip, and has at least two plots. A strip starts from the left, follows
+  its row, and steps over a gap of up to two plots, whether that's unusable ground or a track. Where
+  it stops, it turns into the leftmost stretch of the next row that has an end within three columns,
+  and that no earlier strip has taken. It enters by the nearer end. A strip of one plot is spare, so
+  a broken field holds a little less than its usable plots.
+- A trial is refused only if fewer than two varieties have the seed for it, or no way of cutting the
+  strips into blocks has the ground and the seed to hold every variety and link the blocks.
 - Spare ground is left toward the bottom of each zone, and separate zones share the blocks.
 - The buffer counts diagonals, and counts from a zone's unusable spots too. A track between the
   zones counts toward its width.

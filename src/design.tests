@@ -1,4 +1,6 @@
+import ./drawn
 import ./examples { open_field, trial_of }
+import ./ground_model
 
 const usual_wishes = Wishes { block_size: 4, replicates: 2, references_per_block: 1 }
 
@@ -80,30 +82,47 @@ test "an open field is refused only if no layout could keep the rules" (
   }
 }
 
-fn rough_field(edit rng: random.Rng) -> Text {
-  (height, width) = (rng.between(4, 12), rng.between(4, 12))
-  (is_split_across, zone_width) = (rng.chance(0.5), rng.between(2, 6))
-  rocks = rng.float() * 0.5
-  var rows = List<Text>()
-  for row in 0..height {
-    var marks = ""
-    for column in 0..width {
-      mark = if (if is_split_across { row } else { column }) / zone_width % 2 == 0 {
-        "W"
-      } else {
-        "D"
-      }
+// What the trial would be short of, if its blocks were cut from these pieces of ground.
+fn shortage(
+  trial: Trial,
+  wishes: Wishes,
+  pieces: fn(Trial, Treatment) -> List<Int>,
+) -> allocation.Shortage? {
+  packets =
+    trial.varieties.map(each => each.seeds / trial.seeds_per_plot).filter(count => count >= 2)
+  if packets.size < 2 { return :varieties(packets.size) }
 
-      marks.add(if rng.chance(rocks) { mark.lower_ascii() } else { mark })
-    }
-
-    rows.push(marks)
+  block_size = min(wishes.block_size, packets.size)
+  var needed = 0
+  for treatment in Treatment.all {
+    lengths = pieces(trial, treatment)
+    room = ground_model.room_by_blocks(lengths, block_size).values().max() else 0
+    links = ground_model.fewest_links(lengths, block_size, packets.size)
+      else return :ground(treatment, room, packets.size)
+    needed += links
   }
 
-  rows.join("/")
+  spare = packets.sum() - 2 * packets.size
+  if spare < needed { :seed(needed, spare) } else { none }
 }
 
 // `design` panics if it breaks one of a Layout's rules, so this tests those as well.
+fn check_outcome(trial: Trial, wishes: Wishes, random_seed: Int) {
+  expected = shortage(trial, wishes, ground_model.strip_lengths)
+  made = design(trial, wishes, :rows, random_seed) catch refusal {
+    expect expected == refusal
+
+    // This holds however the strips wind: blocks that stay in their rows wouldn't do either.
+    expect shortage(trial, wishes, ground_model.run_lengths) is not none
+    return
+  }
+
+  expect expected is none
+  for _, block in made.plots.group_by(plot => (plot.treatment, plot.block)) {
+    expect 2 <= block.size <= wishes.block_size
+  }
+}
+
 test "on rough ground, blocks have from two plots to the size that was asked for" (
   references: References,
   others: Others,
@@ -111,10 +130,39 @@ test "on rough ground, blocks have from two plots to the size that was asked for
   random_seed: Int,
 ) {
   var rng = random.new(random_seed)
-  trial =
-    trial_of(rough_field(edit rng), references.map(n => Size(4 * n)), others.map(n => Size(n)))
-  made = design(trial, small.wishes(), :rows, random_seed) catch allocation.Shortage(_) { return }
-  for _, block in made.plots.group_by(plot => (plot.treatment, plot.block)) {
-    expect 2 <= block.size <= small.wishes().block_size
+  trial = trial_of(
+    drawn.rough_field(edit rng),
+    references.map(n => Size(4 * n)),
+    others.map(n => Size(n)),
+  )
+  check_outcome(trial, small.wishes(), random_seed)
+}
+
+test "rough ground is refused only for a shortage that no choice of blocks avoids" (seed: Int) {
+  var rng = random.new(seed)
+  trial = drawn.rough_trial(edit rng)
+  check_outcome(trial, drawn.wishes(edit rng), seed)
+}
+
+test "rough ground takes its last variety and its last packet, and refuses one past them" (
+  seed: Int,
+) {
+  var rng = random.new(seed), seeds: List<Size> = [999, 2]
+  drawing = drawn.rough_field(edit rng)
+  wishes = drawn.wishes(edit rng)
+  while shortage(trial_of(drawing, [], seeds + [2]), wishes, ground_model.strip_lengths) is none {
+    seeds.push(2)
   }
+
+  check_outcome(trial_of(drawing, [], seeds + [2]), wishes, seed)
+
+  seeds[0] = 2
+  if shortage(trial_of(drawing, [], seeds), wishes, ground_model.strip_lengths)
+      is some(:seed(needed, _)) {
+    seeds[0] += needed - 1
+    check_outcome(trial_of(drawing, [], seeds), wishes, seed)
+    seeds[0] += 1
+  }
+
+  check_outcome(trial_of(drawing, [], seeds), wishes, seed)
 }

@@ -1,0 +1,62 @@
+// Random trials for the other tests to share.
+
+import random
+import ./examples { one_of }
+import ./field
+import ./trial { Trial, Wishes }
+import ./varieties { Variety }
+
+// Bands of watered and dry ground, with rocks, and sometimes a pond or a track. Slashes separate
+// the rows.
+pub fn rough_field(edit rng: random.Rng) -> Text {
+  (height, width) = (rng.between(4, 12), rng.between(4, 16))
+  (is_split_across, zone_width) = (rng.chance(0.5), rng.between(2, 6))
+  (zones, rocks) = (one_of(["WD", "DW"], edit rng), rng.float() * 0.5)
+
+  // These often fall outside the field.
+  (pond_row, pond_column, track) = (rng.below(2 * height), rng.below(width), rng.below(3 * width))
+  var rows = List<Text>()
+  for row in 0..height {
+    var marks = ""
+    for column in 0..width {
+      mark = zones[(if is_split_across { row } else { column }) / zone_width % 2..][..1]
+      is_pond = 0 <= row - pond_row < 2 and 0 <= column - pond_column < 4
+      is_unusable = is_pond or rng.chance(rocks)
+      marks.add(if column == track { "." } else if is_unusable { mark.lower_ascii() } else { mark })
+    }
+
+    rows.push(marks)
+  }
+
+  rows.join("/")
+}
+
+// Seed may be scarce or plentiful, and references may be anywhere in the list.
+pub fn rough_trial(edit rng: random.Rng) -> Trial {
+  (seeds_per_plot, most_packets) = (rng.between(1, 20), rng.between(3, 14))
+  var varieties = List<Variety>()
+  for index in 0..rng.between(2, 16) {
+    is_reference = rng.chance(0.2)
+    packets = if is_reference and rng.chance(0.5) { 60 } else { most_packets }
+    varieties.push(Variety {
+      name: one_of(["PI-", "Añil, early ", "越光"], edit rng) + "{100 + index}",
+      seeds: rng.below(packets * seeds_per_plot + 1),
+      is_reference,
+    })
+  }
+
+  Trial {
+    field: field.parse(rough_field(edit rng).replace("/", "\n")),
+    buffer: if rng.chance(0.15) { 2 } else { 1 },
+    varieties,
+    seeds_per_plot,
+  }
+}
+
+pub fn wishes(edit rng: random.Rng) -> Wishes {
+  Wishes {
+    block_size: rng.between(2, 9),
+    replicates: rng.between(1, 5),
+    references_per_block: rng.between(1, 3),
+  }
+}
