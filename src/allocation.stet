@@ -38,7 +38,8 @@ type Planner {
   included: List<Size>,
   references: List<Size>,
   sites: List<Site>,
-  latest: [Size?; 2] = [none, none],  // the variety that each treatment added last
+  latest: [Size?; 2] = [none, none],      // the variety that each treatment added last
+  is_closed: [Bool; 2] = [false, false],  // whether each has given up on opening another block
 }
 
 fn Planner.site(self, treatment: Treatment) -> read Site { @sites[Int(treatment)] }
@@ -106,7 +107,7 @@ fn Planner.try_add(edit self, treatment: Treatment, variety: Size) -> Bool {
 }
 
 fn Planner.is_full(self, treatment: Treatment) -> Bool {
-  @stock.total(treatment) == @site(treatment).capacity()
+  @is_closed[Int(treatment)] or @stock.total(treatment) == @site(treatment).capacity()
 }
 
 // Adds one reference plot, if the blocks would be short of them once `coming` more plots are sown.
@@ -146,12 +147,23 @@ fn Planner.add_round(edit self, round: Int) {
   }
 }
 
-// A last plot that had to open a block of its own would be compared with nothing.
-fn Planner.drop_lone_plot(edit self, treatment: Treatment) {
-  if @site(treatment).block_sizes(@stock.total(treatment)).has(1) {
-    variety = @latest[Int(treatment)] else panic("the first plots and their links fill blocks")
-    @stock.release(variety, treatment)
+fn Planner.add_references_and_replicates(edit self) {
+  @add_references()
+  for round in 2..=@wishes.replicates {
+    @add_round(round)
+    if @stock.most_plots() < round { break }
   }
+
+  @add_references()
+}
+
+// A last plot that had to open a block of its own would be compared with nothing.
+fn Planner.drop_lone_plot(edit self, treatment: Treatment) -> Bool {
+  if not @site(treatment).block_sizes(@stock.total(treatment)).has(1) { return false }
+  variety = @latest[Int(treatment)] else panic("the first plots and their links fill blocks")
+  @stock.release(variety, treatment)
+  @is_closed[Int(treatment)] = true
+  true
 }
 
 // Returns the watered allocation and then the dry one.
@@ -173,14 +185,16 @@ pub fn allocate(trial: Trial, wishes: Wishes, edit rng: random.Rng) -> List<Allo
   }
 
   planner.add_links()
-  planner.add_references()
-  for round in 2..=wishes.replicates {
-    planner.add_round(round)
-    if planner.stock.most_plots() < round { break }
-  }
 
-  planner.add_references()
-  for treatment in Treatment.all { planner.drop_lone_plot(treatment) }
+  // A packet that one treatment gives back may be of use to the other.
+  var has_new_seed = true
+  while has_new_seed {
+    planner.add_references_and_replicates()
+    has_new_seed = false
+    for treatment in Treatment.all {
+      if planner.drop_lone_plot(treatment) { has_new_seed = true }
+    }
+  }
 
   Treatment.all.map(treatment => Allocation {
     site: planner.site(treatment),

@@ -1,4 +1,6 @@
+import ./drawn
 import ./examples { open_field, trial_of }
+import ./ground_model
 
 const usual_wishes = Wishes { block_size: 4, replicates: 2, references_per_block: 1 }
 
@@ -46,6 +48,10 @@ test "no plot is left alone in a block" {
   expect counts(trial_of(open_field(1, 4), [], [4, 2])) == "1 1 / 1 1"
 }
 
+test "a packet that would be alone in a block goes to the other treatment" {
+  expect counts(trial_of("WW...WW...WW.DDDDDDDDD", [2], [3, 6])) == "1 1 2 / 1 2 2"
+}
+
 test "each shortage is named" {
   expect counts(trial_of(open_field(6, 4), [], [9, 1])) fails :varieties(1)
   expect counts(trial_of("WWWW.DDD", [], [9, 9, 9, 9])) fails :ground(:dry, 3, 4)
@@ -64,4 +70,82 @@ test "broken ground makes more blocks, and so takes more of the spare packets" {
   drawing = "WWWW.DD...DD...DD"
   expect counts(trial_of(drawing, [], [4, 2, 2, 2])) == "1 1 1 1 / 3 1 1 1"
   expect counts(trial_of(drawing, [], [3, 2, 2, 2])) fails :seed(2, 1)
+}
+
+// What one treatment was given, and what seed and ground were left over.
+data Spending {
+  trial: Trial,
+  wishes: Wishes,
+  plots: List<Size>,
+  packets_left: List<Int>,
+  site: Site,
+  room: Map<Int, Int>,  // the most plots that each number of blocks could hold
+  links_needed: Int,
+}
+
+// Returns one for each treatment, or none at all if the trial is refused.
+fn draw_spendings(seed: Int) -> List<Spending> {
+  var rng = random.new(seed)
+  trial = drawn.rough_trial(edit rng)
+  wishes = drawn.wishes(edit rng)
+  given = allocate(trial, wishes, edit rng) catch Shortage(_) { return [] }
+  included = trial.included().size
+  block_size = min(wishes.block_size, included)
+  Treatment.all.map(treatment => {
+    strips = ground_model.strip_lengths(trial, treatment)
+    Spending {
+      trial,
+      wishes,
+      plots: given[Int(treatment)].plot_counts,
+      packets_left: List.filled_by(trial.varieties.size, variety => {
+        trial.packets(variety) - given.sum(each => each.plot_counts[variety])
+      }),
+      site: given[Int(treatment)].site,
+      room: ground_model.room_by_blocks(strips, block_size),
+      links_needed: ground_model.fewest_links(strips, block_size, included) else panic("it fits"),
+    }
+  })
+}
+
+fn Spending.block_sizes(self) -> List<Int> { @site.block_sizes(@plots.sum()) }
+
+fn Spending.others(self) -> List<Size> {
+  @trial.included().filter(variety => not @trial.varieties[variety].is_reference)
+}
+
+// Finds out by dealing, each variety into the blocks that have the most room left.
+fn can_deal(take room: List<Int>, plot_counts: [Size]) -> Bool {
+  for count in plot_counts {
+    room.sort_by(left => -left)
+    if room.count(left => left > 0) < count { return false }
+    for block in 0..count { room[block] -= 1 }
+  }
+
+  true
+}
+
+// Whether seed and ground allow one more plot, with none alone and no variety twice in a block.
+fn Spending.could_add(self, variety: Size) -> Bool {
+  var plots = copy @plots
+  plots[variety] += 1
+  if @packets_left[variety] == 0 or @room.all((_, most) => most < plots.sum()) { return false }
+  sizes = @site.block_sizes(plots.sum())
+  not sizes.has(1) and can_deal(sizes, plots)
+}
+
+test "a variety gets its replicates whenever seed and ground allow" (seed: Int) {
+  for spent in draw_spendings(seed) {
+    for variety in spent.trial.included() {
+      expect spent.plots[variety] >= spent.wishes.replicates or not spent.could_add(variety)
+    }
+  }
+}
+
+test "only a reference, or a link that's needed, gets more plots than were asked for" (seed: Int) {
+  for spent in draw_spendings(seed) {
+    repeats = spent.plots.sum() - spent.trial.included().size
+    for variety in spent.others() {
+      expect spent.plots[variety] <= spent.wishes.replicates or repeats == spent.links_needed
+    }
+  }
 }

@@ -121,6 +121,15 @@ fn check_outcome(trial: Trial, wishes: Wishes, random_seed: Int) {
   for _, block in made.plots.group_by(plot => (plot.treatment, plot.block)) {
     expect 2 <= block.size <= wishes.block_size
   }
+
+  // What's sown is what was allocated, so allocation's tests speak for the layout too.
+  var rng = random.new(random_seed)
+  for index, given in allocation.allocate(trial, wishes, edit rng) {
+    sown = made.plots.filter(plot => plot.treatment == Treatment.all[index])
+    for variety, count in given.plot_counts {
+      expect sown.count(plot => plot.variety == variety) == count
+    }
+  }
 }
 
 test "on rough ground, blocks have from two plots to the size that was asked for" (
