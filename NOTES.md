@@ -28,6 +28,8 @@
 - Seed and ground go first to one plot of each variety per treatment, then to linking the blocks,
   then to references, and last to replicates. If the ground runs out, varieties with more seed get
   the remaining replicates.
+- The last plots stay spare, and their packets unsown, if they'd open a block that had a single
+  plot, or no room for its references.
 - A variety gets more plots than `--replicates` only if it's a reference, or to link the blocks.
 - References take turns in the blocks. The list needn't have any, but with no references and few
   replicates the links are long chains, and the efficiency factor is low.

@@ -38,16 +38,10 @@ type Planner {
   included: List<Size>,
   references: List<Size>,
   sites: List<Site>,
-  latest: [Size?; 2] = [none, none],      // the variety that each treatment added last
-  is_closed: [Bool; 2] = [false, false],  // whether each has given up on opening another block
+  plot_limits: List<Int>,  // the most plots that each treatment may have
 }
 
 fn Planner.site(self, treatment: Treatment) -> read Site { @sites[Int(treatment)] }
-
-fn Planner.add(edit self, treatment: Treatment, variety: Size) {
-  @stock.assign(variety, treatment)
-  @latest[Int(treatment)] = variety
-}
 
 // It takes n - 1 repeats to link n blocks, and the repeats need room, which may take more blocks.
 fn links_needed(site: Site, treatment: Treatment, included: Size) -> Int {
@@ -70,7 +64,7 @@ fn Planner.add_links(edit self) {
       if link >= needs[Int(treatment)] { continue }
       variety = @least_sown(@references, treatment)
         else (@least_sown(@included, treatment) else panic("the spare packets were counted"))
-      @add(treatment, variety)
+      @stock.assign(variety, treatment)
     }
   }
 }
@@ -102,24 +96,29 @@ fn Planner.try_add(edit self, treatment: Treatment, variety: Size) -> Bool {
   var counts = @stock.plot_counts(treatment)
   counts[variety] += 1
   if not can_fill(@site(treatment).block_sizes(counts.sum()), counts) { return false }
-  @add(treatment, variety)
+  @stock.assign(variety, treatment)
   true
 }
 
 fn Planner.is_full(self, treatment: Treatment) -> Bool {
-  @is_closed[Int(treatment)] or @stock.total(treatment) == @site(treatment).capacity()
+  @stock.total(treatment) == @plot_limits[Int(treatment)]
 }
 
-// Adds one reference plot, if the blocks would be short of them once `coming` more plots are sown.
-fn Planner.add_reference(edit self, treatment: Treatment, coming: Size) -> Bool {
-  if @is_full(treatment) { return false }
+// Returns the next reference to sow, if the blocks would be short of them once `coming` more plots
+// are sown.
+fn Planner.wanted_reference(self, treatment: Treatment, coming: Size) -> Size? {
   per_block = min(@wishes.references_per_block, @references.size)
   sizes = @site(treatment).block_sizes(@stock.total(treatment) + coming)
 
   // A block keeps a plot for some other variety, unless it has only just been opened.
   wanted = sizes.sum(size => min(per_block, max(size - 1, 1)))
-  if @references.sum(variety => @stock.plots(variety, treatment)) >= wanted { return false }
-  @least_sown(@references, treatment) is some(variety) and @try_add(treatment, variety)
+  if @references.sum(variety => @stock.plots(variety, treatment)) >= wanted { return none }
+  @least_sown(@references, treatment)
+}
+
+fn Planner.add_reference(edit self, treatment: Treatment, coming: Size) -> Bool {
+  if @is_full(treatment) { return false }
+  @wanted_reference(treatment, coming) is some(variety) and @try_add(treatment, variety)
 }
 
 // The treatments take turns, so that they share a reference whose seed runs out.
@@ -157,13 +156,38 @@ fn Planner.add_references_and_replicates(edit self) {
   @add_references()
 }
 
-// A last plot that had to open a block of its own would be compared with nothing.
-fn Planner.drop_lone_plot(edit self, treatment: Treatment) -> Bool {
-  if not @site(treatment).block_sizes(@stock.total(treatment)).has(1) { return false }
-  variety = @latest[Int(treatment)] else panic("the first plots and their links fill blocks")
-  @stock.release(variety, treatment)
-  @is_closed[Int(treatment)] = true
-  true
+// Whether a replicate has a plot that a missing reference could have had.
+fn Planner.crowds_out_reference(self, treatment: Treatment) -> Bool {
+  reference = @wanted_reference(treatment, coming: 0) else return false
+  var counts = @stock.plot_counts(treatment)
+  replicated = @included.filter(variety => counts[variety] > 1 and not @references.has(variety))
+  most_sown = replicated.max_by(variety => counts[variety]) else return false
+  counts[most_sown] -= 1
+  counts[reference] += 1
+  can_fill(@site(treatment).block_sizes(counts.sum()), counts)
+}
+
+// Whether the last plots opened a block that they couldn't finish: it has a lone plot, which would
+// be compared with nothing, or the ground ran out before it had its references.
+fn Planner.has_unfinished_block(self, treatment: Treatment) -> Bool {
+  @site(treatment).block_sizes(@stock.total(treatment)).has(1) or @crowds_out_reference(treatment)
+}
+
+// If a block is left unfinished, this starts again and stops a plot sooner. Just dropping that plot
+// would waste a packet that the other treatment could have used.
+fn Planner.spend_the_rest(edit self) -> Stock {
+  loop {
+    var attempt = copy self
+    attempt.add_references_and_replicates()
+    unfinished = Treatment.all.filter(treatment => attempt.has_unfinished_block(treatment))
+    if unfinished.is_empty() { return take attempt.stock }
+
+    for treatment in unfinished {
+      limit = attempt.stock.total(treatment) - 1
+      if limit < @stock.total(treatment) { panic("the first plots and their links fill blocks") }
+      @plot_limits[Int(treatment)] = limit
+    }
+  }
 }
 
 // Returns the watered allocation and then the dry one.
@@ -176,28 +200,20 @@ pub fn allocate(trial: Trial, wishes: Wishes, edit rng: random.Rng) -> List<Allo
   included.sort_by(variety => -trial.packets(variety))
 
   block_size = min(wishes.block_size, included.size)
+  sites = Treatment.all.map(each => Site(trial.field, trial.buffer, each, block_size))
   var planner = Planner {
     wishes,
     stock: Stock(trial),
     references: included.filter(variety => trial.varieties[variety].is_reference),
     included,
-    sites: Treatment.all.map(each => Site(trial.field, trial.buffer, each, block_size)),
+    plot_limits: sites.map(site => site.capacity()),
+    sites,
   }
 
   planner.add_links()
-
-  // A packet that one treatment gives back may be of use to the other.
-  var has_new_seed = true
-  while has_new_seed {
-    planner.add_references_and_replicates()
-    has_new_seed = false
-    for treatment in Treatment.all {
-      if planner.drop_lone_plot(treatment) { has_new_seed = true }
-    }
-  }
-
+  spent = planner.spend_the_rest()
   Treatment.all.map(treatment => Allocation {
     site: planner.site(treatment),
-    plot_counts: planner.stock.plot_counts(treatment),
+    plot_counts: spent.plot_counts(treatment),
   })
 }
