@@ -1,8 +1,11 @@
 // Random trials for the other tests to share.
 
 import random
+import ./allocation
+import ./design { Direction }
 import ./examples { one_of }
 import ./field
+import ./layout { Layout }
 import ./trial { Trial, Wishes }
 import ./varieties { Variety }
 
@@ -58,5 +61,17 @@ pub fn wishes(edit rng: random.Rng) -> Wishes {
     block_size: rng.between(2, 9),
     replicates: rng.between(1, 5),
     references_per_block: rng.between(1, 3),
+  }
+}
+
+// Draws trials until one can be laid out.
+pub fn any_layout(seed: Int) -> Layout {
+  var rng = random.new(seed)
+  loop {
+    trial = rough_trial(edit rng)
+    direction = Direction.all[rng.below(2)]
+    return design.design(trial, wishes(edit rng), direction, seed) catch allocation.Shortage(_) {
+      continue
+    }
   }
 }
