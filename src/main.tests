@@ -1,6 +1,7 @@
 // These tests run the real main on a simulated machine.
 import csv
 import server/scenarios { CommandResult, run_command, write_file }
+import ./printouts { cut_out }
 
 const drawing = "WWWWW\nWWwWW\nWWWWW\nDDDDD\nDDDDD\nDDDDD\n"
 const list = "variety,seeds,reference\nCheck,500,yes\nAlba,40,\nBruma,25,\nCierzo,99,no\nDuna,60,\n"
@@ -90,18 +91,6 @@ fn under_column(map: [Str], line: Int, column: Int) -> Str {
 fn block_on_map(map: [Str], row: Int, column: Int) -> Str {
   over = under_column(map, 2 * row + 2, column)
   if over.starts_with("-") { block_on_map(map, row, column - 1) } else { over.trim_chars("-") }
-}
-
-// Returns each label's lines, in reading order.
-fn cut_out(sheet: Str) -> List<List<Text>> {
-  var cut = List<List<Text>>()
-  for strip in sheet.lines().filter(line => line.starts_with("|")).chunks(6) {
-    for across in 1..strip[0].count("|") {
-      cut.push(strip.map(line => "{line.split('|').list()[across].trim()}"))
-    }
-  }
-
-  cut
 }
 
 data Packet { packet: Int, row: Int, column: Int, treatment: Text, block: Text, variety: Text }

@@ -60,13 +60,65 @@ check_packets() {
     }' field.txt varieties.csv packets.csv
 }
 
+# Reads the map, the labels and the report's seed table, and checks them against the packets.
+check_printout() {
+  awk '
+    function complain(problem) { print problem; is_bad = 1 }
+    function word_at(line, start) { line = substr(line, start); sub(/ .*/, "", line); return line }
+    FILENAME == "packets.csv" {
+      if (FNR == 1) next
+      split($0, cell, ",")
+      packets++
+      number = cell[6] (cell[8] == "yes" ? "*" : "")
+      plot[cell[2], cell[3]] = cell[5] " " number
+      label[cell[1]] = cell[7] "/variety " number ", 20 seeds/row " cell[2] ", column " cell[3] \
+        "/" toupper(cell[4]) ", block " cell[5] "/layout " cell[10] "/"
+      plots[number " " cell[7], cell[4]]++
+      next
+    }
+    /^row / { for (n = 1; n < NF; n++) starts[n] = index($0 " ", " " n " ") + 1; part = "map"; next }
+    /^Each plot/ { part = "" }
+    /^no\. / { part = "seed"; next }
+    part == "map" && $1 !~ /^[0-9]/ { above = $0; next }
+    part == "map" {
+      for (n = 1; n in starts; n++) {
+        over = word_at(above, starts[n])
+        if (over !~ /^-/) { block = over; sub(/-+$/, "", block) }
+        mark = word_at($0, starts[n])
+        if (mark ~ /^[~xo.]$/) continue
+        mapped++
+        if (plot[$1, n] != block " " mark) complain("wrong on the map: row " $1 ", column " n)
+      }
+    }
+    /^\|/ { across = split($0, cell, / *\| */); for (n = 2; n < across; n++) cut[n] = cut[n] cell[n] "/" }
+    /^\+/ {
+      for (n = 2; n < across; n++) {
+        labeled++
+        if (cut[n] != "Packet " labeled " of " packets "/" label[labeled]) complain("wrong label: " cut[n])
+        cut[n] = ""
+      }
+    }
+    part == "seed" {
+      reported += $3 + $4
+      if ($3 != plots[$1 " " $2, "watered"] + 0 || $4 != plots[$1 " " $2, "dry"] + 0) complain("wrong plots: " $0)
+      if ($6 != 20 * ($3 + $4) || $7 != $5 - $6) complain("wrong seed: " $0)
+    }
+    END {
+      if (mapped != packets || labeled != packets || reported != packets) {
+        complain(packets " packets, but " mapped " mapped, " labeled " labeled and " reported " reported")
+      }
+      exit is_bad
+    }' packets.csv first
+}
+
 for count in 1000 200; do
   make_trial "$count"
   lay_out --print csv > packets.csv
   check_packets "$count"
+  lay_out > first
+  check_printout
 done
 
-lay_out > first
 lay_out > second
 cmp first second
 
