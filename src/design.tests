@@ -24,6 +24,33 @@ test planting_order {
   :columns => [(0, 0), (1, 0), (3, 0), (4, 0), (4, 1), (3, 1), (1, 1), (0, 1)]
 }
 
+test "on rough ground, the planter never goes back, and turns after every pass" (seed: Int) {
+  var rng = random.new(seed)
+  (trial, direction) = (drawn.rough_trial(edit rng), Direction.all[rng.below(2)])
+  made = design(trial, usual_wishes, direction, seed) catch allocation.Shortage(_) { return }
+  stops = made.plots.map(plot => {
+    if direction == :rows { (plot.at.row, plot.at.column) } else { (plot.at.column, plot.at.row) }
+  })
+
+  expect stops.map(((pass, _)) => pass).is_sorted()
+  for pass, own in stops.group_by(stop => stop.0) {
+    along = own.map(stop => stop.1)
+    expect along == if pass % 2 == 0 { along.sorted() } else { along.sorted().reversed() }
+  }
+}
+
+test "in separate zones, a variety's two plots are at different ends, and no pair meets twice" {
+  trial = trial_of("WWWW.DDDD.WWWW.DDDD/".repeat(8), [], List.filled(32, Size(4)))
+  plots = design(trial, usual_wishes, :rows, 1).plots
+  for _, own in plots.group_by(plot => (plot.treatment, plot.variety)) {
+    expect own.size == 2 and own.count(plot => plot.at.row < 4) == 1
+  }
+
+  blocks = plots.group_by(plot => (plot.treatment, plot.block)).values()
+  both = Grouping.of(blocks.map(block => block.map(plot => plot.variety)), 32)
+  expect both.meetings().values().all(count => count == 1)
+}
+
 test "the planting direction doesn't move any variety" {
   by_rows = design(sample_trial(), usual_wishes, :rows, 7)
   expect Set.of(design(sample_trial(), usual_wishes, :columns, 7).plots) == Set.of(by_rows.plots)

@@ -81,6 +81,30 @@ test "the parts that are printed separately are those of a full run" with scenar
   })
 }
 
+test "each option reaches the design and the report" with scenarios {
+  with_tool(() => {
+    (large, longer) = ("WWWWWWWWDDDDDDDD\n".repeat(5), list + "Faro,400,yes\n")
+    write_file("field.txt", large)
+    write_file("list.csv", longer)
+    run = run_command(
+      "field.txt list.csv --seeds-per-plot 7 --random-seed 9 --block-size 5 --replicates 4 "
+        + "--references-per-block 2 --buffer 3 --plant-along columns"
+    )
+
+    trial = Trial {
+      field: field.parse(large),
+      buffer: 3,
+      varieties: varieties.parse(longer),
+      seeds_per_plot: 7,
+    }
+
+    wishes = Wishes { block_size: 5, replicates: 4, references_per_block: 2 }
+    made = design.design(trial, wishes, :columns, 9)
+    parts = [field_map.draw(made), labels.sheet(made), report.write(made, wishes, 9)]
+    expect run == CommandResult { stdout: parts.join("\n") }
+  })
+}
+
 // Returns what a line of the map has under this column's number.
 fn under_column(map: [Str], line: Int, column: Int) -> Str {
   start = map[3].bytes.find_bytes(" {column} ") else map[3].size - "{column}".size - 1

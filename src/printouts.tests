@@ -134,3 +134,9 @@ test "with 200 varieties, numbers of three digits keep their places" {
   expect made.plots.size > 1000 and made.plots.any(plot => plot.block > 100)
   check_printouts(made)
 }
+
+test "the map's cells make room for a column's number or a block's name, if that's the widest" {
+  (rows_each, width, replicates) = each((1, 120, 1), (44, 5, 110))
+  trial = trial_of(open_field(rows_each, width), [], [999, 999])
+  check_printouts(design.design(trial, Wishes { ..wishes, replicates }, :rows, 1))
+}
