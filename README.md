@@ -58,7 +58,8 @@ efficiency factors, which is 1 for complete blocks. Use it to compare options be
 ## What's proved, and what's tested
 
 These rules are **checked on every run**, before anything is printed. It's proved that no layout
-which breaks one can get past that check, and the program would stop if its search ever made one.
+which breaks one can get past that check, and that it never refuses one which keeps them all. The
+program would stop if its search ever made a bad one.
 
 - No variety is assigned more seed than it has.
 - A variety with the seed for two plots is under both treatments, and any other is under neither.
@@ -67,10 +68,26 @@ which breaks one can get past that check, and the program would stop if its sear
   the other treatment's ground.
 - No plot is sown twice, and no block has a variety twice.
 
-The compiler also ensures that the design reads no clock, file or outside randomness, so it depends
-only on your files, options and random seed.
+It's also **proved** that those rules are about what your files say:
 
-The rest is **only tested**: reading the two files, that the search finds a layout when an open
-field has room for one, the blocks' sizes and shapes, the balance, the planting order, and that the
-map, labels and report show the layout correctly. The balance comes from a search, and isn't always
-the best possible.
+- A drawing is refused only if it isn't a rectangle of the five marks. Otherwise, each plot is read
+  as the mark in its place.
+- If a list is accepted, each row with anything in it gives one variety, in order, with the name,
+  seed count and reference that are under those titles. That a good list is accepted, the choice of
+  its separator and the matching of its titles are only tested, as are both files' error messages.
+
+The compiler ensures that the design reads no clock, file or outside randomness, so it depends only
+on your files, options and random seed. No proof says that the program can't crash or run forever.
+
+The rest is **only tested**:
+
+- **Refusals.** An open field is refused only if no layout could keep the rules. On random fields
+  with rocks, ponds, tracks and several zones, each refusal matches a plain model that tries every
+  number of blocks. Both wind the blocks down the field in just one way, so a broken field may be
+  refused a few varieties short of what another winding would hold (see NOTES.md).
+- **Seed and ground.** On random trials, references come before replicates, and a variety gets its
+  replicates whenever seed and ground allow. It gets no more unless it's a reference or a link.
+- **The printouts.** The map, labels, CSV and seed table are read back on random trials, and with
+  200 and 1,000 varieties. The balance figures are recounted in a plain way on small random trials.
+- **The options, the blocks' sizes and shapes, the planting order and the balance.** The balance
+  comes from a search, and isn't always the best possible.
