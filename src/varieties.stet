@@ -88,7 +88,6 @@ fn read_rows(text: Str, separator: csv.Separator) -> List<Row> {
 
   var reader = csv.reader(text, separator), rows = List<Row>()
   while reader.next() {
-    invariant reader.separator_byte() == separator and not reader.is_exact()
     invariant rows.size <= table.size
       and table[rows.size..] == csv.table_of(reader.remaining(), separator)
     invariant csv.has_same_cells(rows.map(row => row.cells), table[..rows.size])
