@@ -68,7 +68,8 @@ program would stop if its search ever made a bad one.
   the other treatment's ground.
 - No plot is sown twice, and no block has a variety twice.
 
-It's also **proved** that those rules are about what your files say:
+How the text of your files is read is **proved** too. Opening them, and passing them and your options
+to the design, is only tested.
 
 - A drawing is refused only if it isn't a rectangle of the five marks. Otherwise, each plot is read
   as the mark in its place.
@@ -89,5 +90,5 @@ The rest is **only tested**:
   replicates whenever seed and ground allow. It gets no more unless it's a reference or a link.
 - **The printouts.** The map, labels, CSV and seed table are read back on random trials, and with
   200 and 1,000 varieties. The balance figures are recounted in a plain way on small random trials.
-- **The options, the blocks' sizes and shapes, the planting order and the balance.** The balance
-  comes from a search, and isn't always the best possible.
+- **The blocks' sizes and shapes, the planting order and the balance.** The balance comes from a
+  search, and isn't always the best possible.

@@ -140,12 +140,16 @@ fn parse_rows(heading: Row, rows: [Row]) -> List<Variety> {
   varieties
 }
 
+spec fn has_contents(row: Row) -> Bool {
+  any cell in row.cells { not cell.is_blank() }
+}
+
 // Reads a spreadsheet's CSV. Other columns, and rows with nothing in them, are ignored.
 pub fn parse(text: Str) -> List<Variety> {
   claim if succeeds {
     read_rows(text, find_separator(text)) returns saved
       and saved.size > 0
-      and lists(saved[0], saved[1..].filter(row => not row.is_blank()), result)
+      and lists(saved[0], saved[1..].filter(row => has_contents(row)), result)
   }
 
   rows = read_rows(text, find_separator(text))
