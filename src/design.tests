@@ -24,6 +24,12 @@ test planting_order {
   :columns => [(0, 0), (1, 0), (3, 0), (4, 0), (4, 1), (3, 1), (1, 1), (0, 1)]
 }
 
+test "planting starts at the left despite a border, and turns despite alleys between the rows" {
+  drawing = each("../WW/WW/../../DD/DD", "WW/../WW/../DD/../DD")
+  plots = design(trial_of(drawing, [], [9, 9]), usual_wishes, :rows, 1).plots
+  expect plots.map(plot => plot.at.column) == [0, 1, 1, 0, 0, 1, 1, 0]
+}
+
 test "on rough ground, the planter never goes back, and turns after every pass" (seed: Int) {
   var rng = random.new(seed)
   (trial, direction) = (drawn.rough_trial(edit rng), Direction.all[rng.below(2)])
