@@ -1,5 +1,5 @@
 import ./drawn
-import ./examples { open_field, trial_of }
+import ./examples { one_of, open_field, trial_of }
 import ./ground_model
 
 const usual_wishes = Wishes { block_size: 4, replicates: 2, references_per_block: 1 }
@@ -30,19 +30,43 @@ test "planting starts at the left despite a border, and turns despite alleys bet
   expect plots.map(plot => plot.at.column) == [0, 1, 1, 0, 0, 1, 1, 0]
 }
 
-test "on rough ground, the planter never goes back, and turns after every pass" (seed: Int) {
-  var rng = random.new(seed)
-  (trial, direction) = (drawn.rough_trial(edit rng), Direction.all[rng.below(2)])
-  made = design(trial, usual_wishes, direction, seed) catch allocation.Shortage(_) { return }
-  stops = made.plots.map(plot => {
-    if direction == :rows { (plot.at.row, plot.at.column) } else { (plot.at.column, plot.at.row) }
-  })
-
-  expect stops.map(((pass, _)) => pass).is_sorted()
-  for pass, own in stops.group_by(stop => stop.0) {
-    along = own.map(stop => stop.1)
-    expect along == if pass % 2 == 0 { along.sorted() } else { along.sorted().reversed() }
+// Walks the field as the planter does, and returns the trial's plots as it comes to them.
+fn walk_the_field(made: Layout, direction: Direction) -> List<Position> {
+  (ground, sown) = (made.trial.field, Set.of(made.plots.map(plot => plot.at)))
+  (height, width) = (ground.rows.size, ground.width)
+  lines = match direction {
+    :rows =>
+      List.filled_by(height, row => List.filled_by(width, column => Position { row, column }))
+    :columns =>
+      List.filled_by(width, column => List.filled_by(height, row => Position { row, column }))
   }
+
+  var stops = List<Position>(), is_at_far_end = false
+  for line in lines {
+    if not line.any(at => ground.ground(at) is :usable(_)) { continue }
+    stops.extend((if is_at_far_end { line.reversed() } else { line }).filter(at => sown.has(at)))
+    if not stops.is_empty() { is_at_far_end = not is_at_far_end }
+  }
+
+  stops
+}
+
+test "whatever tracks cross the field, each packet is next when the planter reaches its plot" (
+  seed: Int,
+) {
+  var rng = random.new(seed), rows = List<Text>()
+  for row in drawn.rough_field(edit rng).split('/') {
+    if rng.chance(0.2) {
+      rows.push(one_of([".".repeat(row.size), row.lower_ascii()], edit rng))
+    }
+
+    rows.push(row)
+  }
+
+  trial = Trial { ..drawn.rough_trial(edit rng), field: field.parse(rows.join("\n")) }
+  direction = Direction.all[rng.below(2)]
+  made = design(trial, usual_wishes, direction, seed) catch allocation.Shortage(_) { return }
+  expect made.plots.map(plot => plot.at) == walk_the_field(made, direction)
 }
 
 test "in separate zones, a variety's two plots are at different ends, and no pair meets twice" {
