@@ -11,6 +11,9 @@
   a field that full has no room for replicates.
 - **What's sown in buffers and spare plots?** We assume a filler crop. They get none of the counted
   seed, and no labels.
+- **Is the filler sown in the same trip as the trial?** We assume so, and the planting order allows a
+  pass for a row that's all buffer or spare. The alternative is to count only rows with packets. A
+  planter who skips an odd number of filler rows meets the later packets in reverse.
 
 ## Rules that must always hold
 1. I'm never asked to sow more seed of a variety than I have.
@@ -45,6 +48,8 @@
 - A trial is refused only if fewer than two varieties have the seed for it, or no way of cutting the
   strips into blocks has the ground and the seed to hold every variety and link the blocks.
 - Spare ground is left toward the bottom of each zone, and separate zones share the blocks.
+- The first pass is the first row, or column, that has a packet. One with no usable ground, such as
+  a track, takes no pass.
 - The buffer counts diagonals, and counts from a zone's unusable spots too. A track between the
   zones counts toward its width.
 - Names that differ only in case or in spaces at their ends are the same variety, and are refused.

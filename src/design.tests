@@ -20,7 +20,7 @@ fn planting_order(direction: Direction) -> List<(Size, Size)> {
 }
 
 test planting_order {
-  :rows    => [(0, 0), (0, 1), (1, 1), (1, 0), (3, 1), (3, 0), (4, 0), (4, 1)]
+  :rows    => [(0, 0), (0, 1), (1, 1), (1, 0), (3, 0), (3, 1), (4, 1), (4, 0)]
   :columns => [(0, 0), (1, 0), (3, 0), (4, 0), (4, 1), (3, 1), (1, 1), (0, 1)]
 }
 
