@@ -81,6 +81,15 @@ test "in separate zones, a variety's two plots are at different ends, and no pai
   expect both.meetings().values().all(count => count == 1)
 }
 
+test "a small block doesn't take a reference that a large one is owed" {
+  trial = trial_of("WWWWWWWW...WW/............./DDDDDDDD...DD", [99, 99, 99], [2, 2, 2, 2, 2, 2])
+  wishes = Wishes { block_size: 8, replicates: 1, references_per_block: 3 }
+  blocks = design(trial, wishes, :rows, 1).plots.group_by(plot => (plot.treatment, plot.block))
+  for _, block in blocks {
+    expect (block.size, block.count(plot => plot.variety < 3)) is (8, 3) | (2, 1)
+  }
+}
+
 test "the planting direction doesn't move any variety" {
   by_rows = design(sample_trial(), usual_wishes, :rows, 7)
   expect Set.of(design(sample_trial(), usual_wishes, :columns, 7).plots) == Set.of(by_rows.plots)
