@@ -28,6 +28,26 @@ test "each block gets one reference, and its share of the varieties that have on
   }
 }
 
+test "blocks of any sizes each get their share of the references that were sown for them" (
+  seed: Int,
+) {
+  var rng = random.new(seed)
+  per_block = rng.between(1, 4)
+  sizes = List.filled_by(rng.between(2, 8), _ => Size(rng.between(2, 9)))
+  shares = sizes.map(size => min(per_block, size - 1))
+
+  // The references take turns, and the other varieties each have one plot.
+  var counts = List.filled(shares.max() else panic("there are blocks"), Size(0))
+  references = counts.size
+  for plot in 0..shares.sum() { counts[plot % references] += 1 }
+  counts.grow_by(sizes.sum() - shares.sum(), 1)
+
+  var groups = grouping.deal(sizes, counts, edit rng)
+  groups.link()
+  groups = improve(groups, listed(counts.size, references), none, edit rng)
+  expect groups.blocks.map(block => Int(block.count(variety => variety < references))) == shares
+}
+
 test "a variety's two plots are at different ends, and it has new neighbors when it's dry" {
   counts = List.filled(32, Size(2))
   watered = balanced(4, counts, 0)
