@@ -37,9 +37,10 @@
 - References take turns in the blocks. The list needn't have any, but with no references and few
   replicates the links are long chains, and the efficiency factor is low.
 - A variety's odd packet goes to the treatment that has fewer plots so far.
-- The search avoids these, worst first: references crowded into one block, a pair that meets again,
-  varieties with a single plot crowded into one block, a pair that also meets under the other
-  treatment, and a variety's plots at the same end of its treatment's ground.
+- The search avoids these, worst first: a block of references alone, references crowded into one
+  block, a pair that meets again, varieties with a single plot crowded into one block, a pair that
+  also meets under the other treatment, and a variety's plots at the same end of its treatment's
+  ground.
 - A block is a piece of a strip, and has at least two plots. A strip starts from the left, follows
   its row, and steps over a gap of up to two plots, whether that's unusable ground or a track. Where
   it stops, it turns into the leftmost stretch of the next row that has an end within three columns,

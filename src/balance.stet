@@ -1,14 +1,15 @@
 // Spreads out which varieties share a block, by swapping them between blocks.
 //
-// Each flaw below has a cost for every two plots that show it, and the search lowers the total.
-// The costs are whole numbers, so a random seed takes the same path on every machine.
+// Each flaw below has a cost for every block or pair of plots that shows it, and the search lowers
+// the total. The costs are whole numbers, so a random seed takes the same path on every machine.
 
 import random
 import ./grouping { Grouping, Slot }
 import ./varieties { Variety }
 
 table Flaw                    | cost: Int {
-  references_in_one_block     | 1 << 24  // Nothing is worth leaving another block without one.
+  block_of_references_alone   | 1 << 44  // It would test none of the other varieties.
+  references_in_one_block     | 1 << 24  // Nothing below is worth leaving another block without one.
   pair_meets_again            | 32
   singles_in_one_block        | 8  // A variety with one plot links nothing, so they'd weaken the block.
   pair_met_in_other_treatment | 2
@@ -77,6 +78,16 @@ fn Search.move_cost(self, from: Slot, to: Slot) -> Int {
     if other == replaced or leaving.has(other) { continue }
     cost += @meeting_costs[mover][other]
     if @kinds[other] == kind { cost += kind.crowding_cost() }
+  }
+
+  if kind == :reference and @kinds[replaced] != :reference {
+    if leaving.all(other => @kinds[other] == :reference) {
+      cost -= Flaw.block_of_references_alone.cost
+    }
+
+    if joining.all(other => other == replaced or @kinds[other] == :reference) {
+      cost += Flaw.block_of_references_alone.cost
+    }
   }
 
   for block in @groups.blocks_of[mover] {

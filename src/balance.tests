@@ -74,6 +74,10 @@ fn total_cost(search: Search, other: Grouping) -> Int {
     }
   }
 
+  for block in groups.blocks {
+    if block.all(variety => variety < 2) { total += Flaw.block_of_references_alone.cost }
+  }
+
   for blocks in groups.blocks_of {
     for index, block in blocks {
       in_same_band = blocks[..index].count(earlier => search.bands[earlier] == search.bands[block])
