@@ -60,6 +60,11 @@ test "a variety's two plots are at different ends, and it has new neighbors when
   expect not Set.of(watered.meetings().keys()).has_any(Set.of(dry.meetings().keys()))
 }
 
+test "one variety with many plots doesn't stop the others from reaching both ends" {
+  groups = balanced(4, List.filled(60, Size(2)) + [8], 0)
+  expect groups.blocks_of[..60].count(blocks => blocks.count(block => block < 16) != 1) == 0
+}
+
 // Looks at every two plots, as the table of flaws describes.
 fn total_cost(search: Search, other: Grouping) -> Int {
   groups = search.groups
