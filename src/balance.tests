@@ -65,6 +65,22 @@ test "one variety with many plots doesn't stop the others from reaching both end
   expect groups.blocks_of[..60].count(blocks => blocks.count(block => block < 16) != 1) == 0
 }
 
+test "however uneven the seed, a variety with several plots has some in each half" (seed: Int) {
+  var rng = random.new(seed)
+  (most, share_with_more) = (rng.between(2, 8), rng.float() / 4.0)
+  var counts = List.filled_by(50, _ => {
+    Size(if rng.chance(share_with_more) { rng.between(2, most) } else { rng.between(1, 2) })
+  })
+
+  while counts.sum() % 6 != 0 { counts.push(1) }
+
+  groups = balanced(3, counts, 0)
+  for blocks in groups.blocks_of {
+    expect blocks.size == 1
+      or 0 < blocks.count(block => 2 * block < groups.blocks.size) < blocks.size
+  }
+}
+
 // Looks at every two plots, as the table of flaws describes.
 fn total_cost(search: Search, other: Grouping) -> Int {
   groups = search.groups
