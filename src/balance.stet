@@ -29,7 +29,7 @@ table Kind.crowding_cost(self) -> Int {
 type Search {
   groups: Grouping,
   kinds: List<Kind>,
-  bands: List<Int>,                // each block's part of the field, counted from the top
+  bands: List<List<Int>>,          // for each variety, each block's part of the field
   meeting_costs: List<List<Int>>,  // what it would cost for two varieties to share one more block
 }
 
@@ -42,13 +42,13 @@ fn add_meetings(edit costs: List<List<Int>>, groups: Grouping, flaw: Flaw) {
 }
 
 fn Search.new(take groups: Grouping, varieties: [Variety], other_treatment: Grouping?) -> Search {
-  var kinds = List<Kind>(), band_count = 2
+  var kinds = List<Kind>(), most_replicates = 2
   for index, variety in varieties {
     plots = groups.blocks_of[index].size
     kinds.push(
       if variety.is_reference { :reference } else if plots == 1 { :single } else { :replicated }
     )
-    if not variety.is_reference { band_count = max(band_count, plots) }
+    if not variety.is_reference { most_replicates = max(most_replicates, plots) }
   }
 
   var meeting_costs = List.filled(varieties.size, List.filled(varieties.size, 0))
@@ -57,7 +57,12 @@ fn Search.new(take groups: Grouping, varieties: [Variety], other_treatment: Grou
     add_meetings(edit meeting_costs, other, :pair_met_in_other_treatment)
   }
 
-  bands = List.filled_by(groups.blocks.size, block => block * band_count / groups.blocks.size)
+  // With more bands than plots, a variety could use only those at one end.
+  bands = groups.blocks_of.map(blocks => {
+    band_count = min(blocks.size, most_replicates)
+    List.filled_by(groups.blocks.size, block => block * band_count / groups.blocks.size)
+  })
+
   Search { groups, kinds, bands, meeting_costs }
 }
 
@@ -90,10 +95,11 @@ fn Search.move_cost(self, from: Slot, to: Slot) -> Int {
     }
   }
 
+  bands = @bands[mover]
   for block in @groups.blocks_of[mover] {
     if block == from.block { continue }
-    if @bands[block] == @bands[from.block] { cost -= Flaw.replicates_in_one_band.cost }
-    if @bands[block] == @bands[to.block] { cost += Flaw.replicates_in_one_band.cost }
+    if bands[block] == bands[from.block] { cost -= Flaw.replicates_in_one_band.cost }
+    if bands[block] == bands[to.block] { cost += Flaw.replicates_in_one_band.cost }
   }
 
   cost

@@ -69,9 +69,10 @@ test "however uneven the seed, a variety with several plots has some in each hal
   var rng = random.new(seed)
   (most, share_with_more) = (rng.between(2, 8), rng.float() / 4.0)
   var counts = List.filled_by(50, _ => {
-    Size(if rng.chance(share_with_more) { rng.between(2, most) } else { rng.between(1, 2) })
+    Size(if rng.chance(share_with_more) { rng.between(2, most) } else { 2 })
   })
 
+  counts.grow_by(rng.below(25), 1)
   while counts.sum() % 6 != 0 { counts.push(1) }
 
   groups = balanced(3, counts, 0)
@@ -99,10 +100,10 @@ fn total_cost(search: Search, other: Grouping) -> Int {
     if block.all(variety => variety < 2) { total += Flaw.block_of_references_alone.cost }
   }
 
-  for blocks in groups.blocks_of {
-    for index, block in blocks {
-      in_same_band = blocks[..index].count(earlier => search.bands[earlier] == search.bands[block])
-      total += in_same_band * Flaw.replicates_in_one_band.cost
+  for variety, blocks in groups.blocks_of {
+    bands = blocks.map(block => search.bands[variety][block])
+    for index, band in bands {
+      total += bands[..index].count(earlier => earlier == band) * Flaw.replicates_in_one_band.cost
     }
   }
 
