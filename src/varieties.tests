@@ -24,6 +24,18 @@ test "a mistake in the list is refused with its line" {
   expect parse(heading + "a,4,\nb,1,200,") fails csv.ParseError { line: 3, kind: :wrong_cell_count }
 }
 
+test "a pasted name isn't a new variety for a character that can't be seen" {
+  again = each("PI 1\u{200b}", "\u{feff}PI 1", "PI\u{a0}1")
+  expect parse(heading + "PI 1,40,\n{again},40,") fails ListError {
+    line: 3,
+    problem: :repeated_name,
+  }
+}
+
+test "a name that can't be seen is no name" {
+  expect parse(heading + "\u{200b},40,") fails ListError { line: 2, problem: :blank_name }
+}
+
 test "a seed count is never guessed" {
   seeds = each("", "-1", "2.5", "1 200", "lots", "9000000000000000000", "99999999999999999999")
   expect parse(heading + "a,{seeds},") fails ListError { line: 2, problem: :bad_seeds }
