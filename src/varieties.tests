@@ -36,6 +36,22 @@ test "a name that can't be seen is no name" {
   expect parse(heading + "\u{200b},40,") fails ListError { line: 2, problem: :blank_name }
 }
 
+test "no space or invisible character in Unicode makes a name, or tells two apart" {
+  for code in 0..=0x10ffff {
+    c = Char.of(u32(code)) else continue
+    if not (c.is_space() or unicode.is_default_ignorable(c)) { continue }
+    for name in [
+      "{c}",
+      "{c}PI 1",
+      "PI 1{c}",
+      "PI {c}1",
+      if c.is_space() { "PI{c}1" } else { "P{c}I 1" },
+    ] {
+      expect parse(heading + "PI 1,40,\n\"{name}\",40,") fails ListError { line: 3, .. }
+    }
+  }
+}
+
 test "a seed count is never guessed" {
   seeds = each("", "-1", "2.5", "1 200", "lots", "9000000000000000000", "99999999999999999999")
   expect parse(heading + "a,{seeds},") fails ListError { line: 2, problem: :bad_seeds }
