@@ -53,6 +53,7 @@
   a track, takes no pass.
 - The buffer counts diagonals, and counts from a zone's unusable spots too. A track between the
   zones counts toward its width.
-- Names that differ only in case or in spaces at their ends are the same variety, and are refused.
+- Names that differ only in case, in invisible characters, in spaces at their ends, or in the kind or
+  number of spaces between their words are the same variety, and are refused.
 - The list's order is part of the input, so sorting it differently gives another map.
 - In the CSV output, a name that a spreadsheet would run as a formula gets a `'` in front.

@@ -53,6 +53,12 @@ fn find_column(heading: [Text], title: Str, line: Size) -> Size {
     else fail ListError { line, problem: :missing_column }
 }
 
+// Names are compared by this, since pasted text brings odd spaces and invisible characters with it.
+fn visible_part(name: Str) -> Text {
+  visible = Text.from_chars(name.char_list().filter(c => not unicode.is_default_ignorable(c)))
+  unicode.words(visible).join(" ")
+}
+
 spec fn says(row: [Text], columns: Columns, variety: Variety) -> Bool {
   max(columns.name, max(columns.seeds, columns.reference)) < row.size
     and variety.name == unicode.trim(row[columns.name])
@@ -64,7 +70,7 @@ fn parse_variety(row: [Text], columns: Columns, line: Size) -> Variety {
   claim if succeeds { says(row, columns, result) }
 
   name = unicode.trim(row[columns.name])
-  if name.is_empty() { fail ListError { line, problem: :blank_name } }
+  if visible_part(name).is_empty() { fail ListError { line, problem: :blank_name } }
   if name.chars.any(c => c == '\t' or c == '\n' or c.is_unsafe_to_print()) {
     fail ListError { line, problem: :unprintable }
   }
@@ -130,7 +136,7 @@ fn parse_rows(heading: Row, rows: [Row]) -> List<Variety> {
     }
 
     variety = parse_variety(row.cells, columns, line)
-    if not names.add(unicode.name_key(variety.name)) {
+    if not names.add(unicode.name_key(visible_part(variety.name))) {
       fail ListError { line, problem: :repeated_name }
     }
 
