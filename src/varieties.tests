@@ -61,6 +61,10 @@ test "an empty row is ignored, however many cells it has" {
   expect parse(heading + " \na,4,\n,,,,\n") == [Variety { name: "a", seeds: 4 }]
 }
 
+test "an empty row above the heading is ignored too" {
+  expect parse(",,\n" + heading + "a,4,") == [Variety { name: "a", seeds: 4 }]
+}
+
 test "another column may be repeated, but not one of the three" {
   expect parse("notes,variety,seeds,reference,notes\nx,a,4,,y") == [Variety { name: "a", seeds: 4 }]
   expect parse("variety,seeds,reference,Seeds\na,4,,9") fails csv.ParseError {
