@@ -113,6 +113,16 @@ fn typed_row(cells: [Text], separator: Str, edit rng: random.Rng) -> Text {
   typed.join(separator) + one_of(["\n", "\r\n"], edit rng)
 }
 
+// There are usually none.
+fn empty_rows(separator: Str, edit rng: random.Rng) -> Text {
+  var text = ""
+  while rng.chance(0.2) {
+    text.add(typed_row(List.filled(rng.below(8), ""), separator, edit rng))
+  }
+
+  text
+}
+
 test "any list reads back however it's saved, and a bad last row is found by its line" (seed: Int) {
   var rng = random.new(seed), columns: List<Text> = ["variety", "seeds", "reference"]
   for _ in 0..rng.below(4) {
@@ -122,18 +132,16 @@ test "any list reads back however it's saved, and a bad last row is found by its
   rng.shuffle(edit columns)
   separator = one_of([",", ";", "\t"], edit rng)
   titles = columns.map(column => one_of([column, column.upper_ascii()], edit rng))
-  var text = one_of(["", "\u{feff}"], edit rng) + typed_row(titles, separator, edit rng)
+  var text = one_of(["", "\u{feff}"], edit rng) + empty_rows(separator, edit rng)
+  text.add(typed_row(titles, separator, edit rng))
   listed = List.filled_by(rng.below(1 << rng.between(0, 8)), index => draw_variety(index, edit rng))
   for variety in listed {
-    if rng.chance(0.1) { text.add("\n") }
-    if rng.chance(0.1) {
-      text.add(typed_row(List.filled(columns.size, ""), separator, edit rng))
-    }
-
+    text.add(empty_rows(separator, edit rng))
     cells = columns.map(column => typed_cell(variety, column, edit rng))
     text.add(typed_row(cells, separator, edit rng))
   }
 
+  text.add(empty_rows(separator, edit rng))
   expect parse(text) == listed
 
   again = rng.choice(listed) else return
