@@ -31,10 +31,18 @@ data Columns { name: Size, seeds: Size, reference: Size }
 
 fn is_title(cell: Str, title: Str) -> Bool { unicode.trim(cell).equals_no_case_ascii(title) }
 
+fn is_blank(cells: [Text]) -> Bool { cells.all(cell => cell.is_blank()) }
+
 fn has_heading(text: Str, separator: csv.Separator) -> Bool {
   var reader = csv.reader(text, separator)
-  _ = reader.next() catch csv.ParseError(_) { return false }
-  ["variety", "seeds", "reference"].all(title => reader.row.any(cell => is_title(cell, title)))
+  while reader.next() catch csv.ParseError(_) { return false } {
+    if is_blank(reader.row) { continue }
+    return ["variety", "seeds", "reference"].all(
+      title => reader.row.any(cell => is_title(cell, title))
+    )
+  }
+
+  false
 }
 
 // The heading settles it, where a guess could be misled by commas in the cells. If no separator
@@ -84,8 +92,6 @@ fn parse_variety(row: [Text], columns: Columns, line: Size) -> Variety {
 }
 
 data Row { line: Size, cells: List<Text> }
-
-fn Row.is_blank(self) -> Bool { @cells.all(cell => cell.is_blank()) }
 
 // A named_reader would refuse two of the other columns for having the same title.
 fn read_rows(text: Str, separator: csv.Separator) -> List<Row> {
@@ -150,15 +156,17 @@ spec fn has_contents(row: Row) -> Bool {
   any cell in row.cells { not cell.is_blank() }
 }
 
+spec fn filled(rows: [Row]) -> [Row] { rows.filter(row => has_contents(row)) }
+
 // Reads a spreadsheet's CSV. Other columns, and rows with nothing in them, are ignored.
 pub fn parse(text: Str) -> List<Variety> {
   claim if succeeds {
     read_rows(text, find_separator(text)) returns saved
-      and saved.size > 0
-      and lists(saved[0], saved[1..].filter(row => has_contents(row)), result)
+      and filled(saved).size > 0
+      and lists(filled(saved)[0], filled(saved)[1..], result)
   }
 
-  rows = read_rows(text, find_separator(text))
+  rows = read_rows(text, find_separator(text)).filter(row => not is_blank(row.cells))
   heading = rows.first() else fail ListError { line: 1, problem: :missing_column }
-  parse_rows(heading, rows[1..].filter(row => not row.is_blank()))
+  parse_rows(heading, rows[1..])
 }
