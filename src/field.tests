@@ -15,6 +15,10 @@ test "a mistake in the drawing is refused with its line" {
   expect parse("WW\nD") fails :uneven_row(2, 1, 2)
 }
 
+test "a row isn't lost in the comment before it when a lone CR ends that line" {
+  expect parse("DD\nDD # by the pump\rww\n..\nWW\n") fails _
+}
+
 const key: List<(Ground, Text)> = [
   (:usable(:watered), "W"),
   (:usable(:dry), "D"),
