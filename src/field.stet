@@ -77,6 +77,11 @@ spec fn is_grid(drawn: [List<Char>]) -> Bool {
   drawn.size > 0 and every marks in drawn { are_known(marks) and marks.size == drawn[0].size }
 }
 
+// An editor may show a lone CR as a line break, so what follows one could be meant as a row.
+spec fn are_unbroken(lines: [Str]) -> Bool {
+  every line in lines { not line.trim().has('\r') }
+}
+
 fn parse_row(marks: [Char], line: Int) -> List<Ground> {
   claim succeeds == are_known(marks)
   claim if succeeds { is_drawn_as(result, marks) }
@@ -92,7 +97,7 @@ fn parse_row(marks: [Char], line: Int) -> List<Ground> {
 // Reads a drawing that has a line for each row of plots, and a mark for each plot.
 pub fn parse(drawing: Str) -> Field {
   spec drawn = drawn_rows(drawing.lines())
-  claim succeeds == is_grid(drawn)
+  claim succeeds == (is_grid(drawn) and are_unbroken(drawing.lines()))
   claim if succeeds {
     result.rows.size == drawn.size and every at, row in result.rows { is_drawn_as(row, drawn[at]) }
   }
