@@ -55,5 +55,6 @@
   zones counts toward its width.
 - Names that differ only in case, in invisible characters, in spaces at their ends, or in the kind or
   number of spaces between their words are the same variety, and are refused.
+- In both files, lines end in LF or CR LF. A lone CR between two rows is refused.
 - The list's order is part of the input, so sorting it differently gives another map.
 - In the CSV output, a name that a spreadsheet would run as a formula gets a `'` in front.

@@ -24,6 +24,7 @@ pub type Field { pub readonly rows: List<List<Ground>>, pub readonly width: Size
 
 pub type FieldError =
   | empty
+  | lone_cr(line: Int)
   | unknown_mark(line: Int, mark: Text)
   | uneven_row(line: Int, width: Int, expected: Int)
 
@@ -31,6 +32,7 @@ pub FieldError is Shown {
   fn text(self) -> LogLine {
     match self {
       :empty => "there are no rows of plots"
+      :lone_cr(line) => "line {line}: a line has to end in LF or CRLF, and not in CR alone"
       :unknown_mark(line, mark) => "line {line}: expected W, D, w, d or a dot, but found {mark}"
       :uneven_row(line, width, expected) =>
         "line {line}: this row is {width} wide, but the first is {expected} wide"
@@ -116,6 +118,7 @@ pub fn parse(drawing: Str) -> Field {
       drawn.size > done.size and drawn[done.size] == marks_on(line)
     }
 
+    if line.trim().has('\r') { fail FieldError.lone_cr(index + 1) }
     (marks, _) = line.cut('#')
     row = parse_row(marks.trim().char_list().filter(mark => mark != ' '), index + 1)
     if row.is_empty() { continue }

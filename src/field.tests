@@ -16,7 +16,7 @@ test "a mistake in the drawing is refused with its line" {
 }
 
 test "a row isn't lost in the comment before it when a lone CR ends that line" {
-  expect parse("DD\nDD # by the pump\rww\n..\nWW\n") fails _
+  expect parse("DD\nDD # by the pump\rww\n..\nWW\n") fails :lone_cr(2)
 }
 
 const key: List<(Ground, Text)> = [
