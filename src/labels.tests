@@ -46,6 +46,10 @@ test "the spreadsheet has a row for each packet" {
   expect lines[10] == "10,5,5,dry,D2,1,v1,yes,1,{code}"
 }
 
+test "a spreadsheet is told that a name with an accent is in UTF-8" {
+  expect spreadsheet(renamed("Añil")).starts_with("\u{feff}packet,")
+}
+
 test "a name can't run as a formula" {
   expect csv.rows(spreadsheet(renamed("=1+1")), ',')[1][6] == "'=1+1"
 }
