@@ -72,9 +72,15 @@ pub fn cut_out(sheet: Str) -> List<List<Text>> {
   cut
 }
 
+// With no byte-order mark, Excel takes each byte for a character.
+fn as_excel_reads(file: Str) -> Text {
+  if file.starts_with("\u{feff}") { return file }
+  Text.from_chars(file.bytes.map(byte => Char(byte)))
+}
+
 fn check_labels(made: Layout, code: Str) {
   sheet = labels.sheet(made)
-  (cut, rows) = (cut_out(sheet), csv.rows(labels.spreadsheet(made), ','))
+  (cut, rows) = (cut_out(sheet), csv.rows(as_excel_reads(labels.spreadsheet(made)), ','))
   expect sheet.starts_with("SEED PACKET LABELS, layout {code}\n")
   expect cut.size == made.plots.size and rows.size == 1 + made.plots.size
 
