@@ -58,3 +58,4 @@
 - In both files, lines end in LF or CR LF. A lone CR between two rows is refused.
 - The list's order is part of the input, so sorting it differently gives another map.
 - In the CSV output, a name that a spreadsheet would run as a formula gets a `'` in front.
+- The CSV output starts with a byte-order mark if any name in it isn't ASCII.

@@ -76,5 +76,7 @@ pub fn spreadsheet(layout: Layout) -> Text {
     ])
   }
 
-  writer.take_text()
+  // Excel garbles other letters without a byte-order mark, but a script may trip over one.
+  text = writer.take_text()
+  if text.is_ascii() { text } else { "\u{feff}" + text }
 }
