@@ -9,11 +9,18 @@
   as described below, and no other winding is tried. Around a pond, another can fit a variety or two
   more, so a field may be refused though its mirror image isn't. We assume that this will do, since
   a field that full has no room for replicates.
+- **May a block cross an alley between two rows?** We assume not, since the soil changes that way.
+  So with alleys, a block is no longer than a row of its zone, and linking takes more seed. In zones
+  five plots wide, 200 varieties need 98 extra packets, and 56 without the alleys. A zone that's one
+  plot wide then holds nothing. The alternative is to step over an alley, as over a rock in a row.
 - **What's sown in buffers and spare plots?** We assume a filler crop. They get none of the counted
   seed, and no labels.
 - **Is the filler sown in the same trip as the trial?** We assume so, and the planting order allows a
   pass for a row that's all buffer or spare. The alternative is to count only rows with packets. A
   planter who skips an odd number of filler rows meets the later packets in reverse.
+- **Should the CSV protect names such as 007, 1-12 or MAR12?** They're written as they are, and a
+  spreadsheet may turn them into numbers or dates. The alternative is a `'` in front, which a mail
+  merge would print.
 
 ## Rules that must always hold
 1. I'm never asked to sow more seed of a variety than I have.

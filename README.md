@@ -31,12 +31,12 @@ bottom, since blocks run along the rows. Spaces, blank lines and comments after 
 | Option | Default | Meaning |
 |-|-|-|
 | `--seeds-per-plot N` | required | How many seeds go in each packet |
-| `--random-seed N` | required | Any whole number. Keep it, with the files, to get the same map again |
+| `--random-seed N` | required | Any whole number of up to 18 digits. Keep it, with the files, to get the same map again |
 | `--block-size N` | 8 | The most plots in a block |
 | `--replicates N` | 2 | Plots of each variety per treatment, as seed and ground allow |
 | `--references-per-block N` | 1 | Reference plots in each block, as seed and ground allow |
 | `--buffer N` | 1 | Rows left out on each side of the line between watered and dry ground |
-| `--plant-along` | `rows` | `rows` or `columns`. Planting starts at the top left, and turns after each pass |
+| `--plant-along` | `rows` | `rows` or `columns`. Planting starts at the top left, and turns after each pass. A buffer or spare row takes a pass, and a track doesn't |
 | `--print` | `everything` | `map`, `labels` or `report` alone, or `csv` for a mail merge or a field book |
 
 It exits with 1 if there's too little seed or ground for a trial, 2 for a bad file or option, and 3
@@ -45,7 +45,10 @@ if it couldn't write the output.
 ## Reading the output
 
 Print it in a fixed-width font. Each part carries a layout code, and parts from separate runs belong
-together if their codes match. The map shows each variety's number in your list, under its block:
+together if their codes match. The code covers the packets: what's in each, where it goes, and their
+order. It doesn't cover the unsown ground, the seed that's left or which varieties are references.
+
+The map shows each variety's number in your list, under its block:
 
     row  1   2   3   4   5   6   7   8   9   10  11  12  13  14  15  16
          W1----------------------------- W2-----------------------------
@@ -61,7 +64,8 @@ These rules are **checked on every run**, before anything is printed. It's prove
 which breaks one can get past that check, and that it never refuses one which keeps them all. The
 program would stop if its search ever made a bad one.
 
-- No variety is assigned more seed than it has.
+- No variety is assigned more seed than its row of the list gives. That a repeated name is refused is
+  only tested.
 - A variety with the seed for two plots is under both treatments, and any other is under neither.
 - Within a treatment, all blocks are linked through shared varieties.
 - Each sown plot is usable, in its treatment's zone, and more than the buffer's width from any of
@@ -71,11 +75,12 @@ program would stop if its search ever made a bad one.
 How the text of your files is read is **proved** too. Opening them, and passing them and your options
 to the design, is only tested.
 
-- A drawing is refused only if it isn't a rectangle of the five marks. Otherwise, each plot is read
-  as the mark in its place.
-- If a list is accepted, each row with anything in it gives one variety, in order, with the name,
-  seed count and reference that are under those titles. That a good list is accepted, the choice of
-  its separator and the matching of its titles are only tested, as are both files' error messages.
+- A drawing is refused only if it isn't a rectangle of the five marks, with nothing but plain spaces
+  between them, or has a lone CR inside a line. Otherwise, each plot is read as the mark in its place.
+- If a list is accepted, each row below the heading with anything in it gives one variety, in order,
+  with the name, seed count and reference that are under those titles. That a good list is accepted
+  and a bad one refused, the choice of its separator and the matching of its titles are only tested,
+  as are both files' error messages.
 
 The compiler ensures that the design reads no clock, file or outside randomness, so it depends only
 on your files, options and random seed. No proof says that the program can't crash or run forever.
@@ -85,7 +90,8 @@ The rest is **only tested**:
 - **Refusals.** An open field is refused only if no layout could keep the rules. On random fields
   with rocks, ponds, tracks and several zones, each refusal matches a plain model that tries every
   number of blocks. Both wind the blocks down the field in just one way, so a broken field may be
-  refused a few varieties short of what another winding would hold (see NOTES.md).
+  refused a few varieties short of what another winding would hold. No block crosses an alley between
+  two rows, so a narrow field with alleys may be refused with ground to spare (see NOTES.md).
 - **Seed and ground.** On random trials, references come before replicates, and a variety gets its
   replicates whenever seed and ground allow. It gets no more unless it's a reference or a link.
 - **The printouts.** The map, labels, CSV and seed table are read back on random trials, and with
