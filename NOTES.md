@@ -43,6 +43,7 @@
 - A variety gets more plots than `--replicates` only if it's a reference, or to link the blocks.
 - References take turns in the blocks. The list needn't have any, but with no references and few
   replicates the links are long chains, and the efficiency factor is low.
+- When one reference runs out, the others take its turns, even if they then fill a small block.
 - A variety's odd packet goes to the treatment that has fewer plots so far.
 - The search avoids these, worst first: a block of references alone, references crowded into one
   block, a pair that meets again, varieties with a single plot crowded into one block, a pair that

@@ -40,7 +40,7 @@ bottom, since blocks run along the rows. Spaces, blank lines and comments after 
 | `--print` | `everything` | `map`, `labels` or `report` alone, or `csv` for a mail merge or a field book |
 
 It exits with 1 if there's too little seed or ground for a trial, 2 for a bad file or option, and 3
-if it couldn't write the output.
+if it couldn't write the output. A closed pipe ends it quietly with 141.
 
 ## Reading the output
 
