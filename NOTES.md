@@ -1,38 +1,35 @@
 # Notes
 
 ## Open questions about the spec
-- **Who chooses which zones are watered?** We assume that the student does, since the pipes are
-  hers. The command randomizes varieties, and never a zone's treatment.
-- **What if the field can't hold every variety?** The command refuses, and says so. Which varieties
-  to give up is a scientific choice, so it doesn't make it.
-- **Should a nearly full field be searched harder?** Blocks are cut from strips that wind one way,
-  as described below, and no other winding is tried. Around a pond, another can fit a variety or two
-  more, so a field may be refused though its mirror image isn't. We assume that this will do, since
-  a field that full has no room for replicates.
-- **May a block cross an alley between two rows?** We assume not, since the soil changes that way.
-  So with alleys, a block is no longer than a row of its zone, and linking takes more seed. In zones
-  five plots wide, 200 varieties need 98 extra packets, and 56 without the alleys. A zone that's one
-  plot wide then holds nothing. The alternative is to step over an alley, as over a rock in a row.
-- **What's sown in buffers and spare plots?** We assume a filler crop. They get none of the counted
-  seed, and no labels.
-- **Is the filler sown in the same trip as the trial?** We assume so, and the planting order allows a
-  pass for a row that's all buffer or spare. The alternative is to count only rows with packets. A
-  planter who skips an odd number of filler rows meets the later packets in reverse.
-- **Should the CSV protect names such as 007, 1-12 or MAR12?** They're written as they are, and a
-  spreadsheet may turn them into numbers or dates. The alternative is a `'` in front, which a mail
-  merge would print.
+- **May evening the zones cost a linking packet?** We assume so, if the seed is there. Four varieties
+  with one replicate go three and two into two zones, with one repeated as the link. The alternative
+  is to sow all four in one zone, and none in the other.
+- **May a block step over another zone's plots?** We assume so, for a gap of up to two plots, as over
+  a rock. All of its own plots are still in one zone.
 
 ## Rules that must always hold
 1. I'm never asked to sow more seed of a variety than I have.
 2. Every variety in the trial grows both watered and dry, and none that has the seed for that is
    left out.
 3. Within a treatment, any two blocks are linked by a chain of shared varieties.
-4. Nothing is sown on an unusable spot, in the wrong zone or in a buffer, and no plot is sown twice.
+4. Nothing is sown on an unusable spot, on the other treatment's ground or in a buffer, and no plot
+   is sown twice.
 5. No variety is in the same block twice.
 6. The same files, options and random seed give me the same map.
 7. The map, the labels and the report all describe the same layout.
+8. With zones, every block lies in one zone, and only a reference is ever sown twice in a zone.
+9. Without `--zones`, every printout is exactly what it was before there was such an option.
 
 ## Other rules that a user would notice
+- The student chooses which ground is watered. The command randomizes varieties, and never that.
+- If the field can't hold every variety, the command refuses. It doesn't choose which to give up.
+- Strips wind one way, and no other is tried, so a nearly full field may be refused though its mirror
+  image isn't.
+- No block crosses an alley between two rows, even if linking then takes more seed, or a narrow field
+  is refused.
+- Buffers and spare plots are sown with a filler crop, which gets none of the counted seed and no
+  labels. It's sown in the same trip, so a row that's all buffer or spare takes a pass.
+- The CSV has names such as 007, 1-12 or MAR12 as they are, though a spreadsheet may convert them.
 - A variety with too little seed for two plots is left out, even if it's a reference. It's named on
   standard error and in the report, and the exit code is still 0.
 - Seed and ground go first to one plot of each variety per treatment, then to linking the blocks,
@@ -54,16 +51,27 @@
   it stops, it turns into the leftmost stretch of the next row that has an end within three columns,
   and that no earlier strip has taken. It enters by the nearer end. A strip of one plot is spare, so
   a broken field holds a little less than its usable plots.
-- A trial is refused only if fewer than two varieties have the seed for it, or no way of cutting the
-  strips into blocks has the ground and the seed to hold every variety and link the blocks.
-- Spare ground is left toward the bottom of each zone, and separate zones share the blocks.
+- Without zones, a trial is refused only if fewer than two varieties have the seed for it, or no way
+  of cutting the strips into blocks has the ground and the seed to hold every variety and link them.
+- Spare ground is left toward the bottom of each strip, and separate strips share the blocks.
 - The first pass is the first row, or column, that has a packet. One with no usable ground, such as
   a track, takes no pass.
-- The buffer counts diagonals, and counts from a zone's unusable spots too. A track between the
-  zones counts toward its width.
+- The buffer counts diagonals, and counts from a treatment's unusable spots too. A track between the
+  treatments counts toward its width.
 - Names that differ only in case, in invisible characters, in spaces at their ends, or in the kind or
   number of spaces between their words are the same variety, and are refused.
 - In both files, lines end in LF or CR LF. A lone CR between two rows is refused.
 - The list's order is part of the input, so sorting it differently gives another map.
 - In the CSV output, a name that a spreadsheet would run as a formula gets a `'` in front.
 - The CSV output starts with a byte-order mark if any name in it isn't ASCII.
+
+With `--zones`:
+- A letter is a zone if it's over any W or D, even if they're all buffer. A buffer plot needs a letter.
+- Each zone has its own strips, and its blocks are numbered from the top.
+- A variety that isn't a reference gets at most one plot in a zone, even as a link. Within that limit,
+  seed and ground are spent in the order above. Links may pass through the treatment's other zones.
+- A treatment's zones get equal numbers of non-reference plots, within one, as far as ground, blocks
+  and links allow. Earlier letters take the odd plots. No replicate is dropped just to even them.
+- Where a variety can't be in every zone, the random seed chooses which.
+- References take turns within each zone, and one that's short of seed is shared among the zones.
+- A trial that wouldn't fit without zones either is refused with the message that it would get then.
