@@ -84,6 +84,10 @@ spec fn are_unbroken(lines: [Str]) -> Bool {
   every line in lines { not line.trim().has('\r') }
 }
 
+pub fn read_marks(line: Str) -> List<Char> {
+  line.cut('#').0.trim().char_list().filter(mark => mark != ' ')
+}
+
 fn parse_row(marks: [Char], line: Int) -> List<Ground> {
   claim succeeds == are_known(marks)
   claim if succeeds { is_drawn_as(result, marks) }
@@ -119,8 +123,7 @@ pub fn parse(drawing: Str) -> Field {
     }
 
     if line.trim().has('\r') { fail FieldError.lone_cr(index + 1) }
-    (marks, _) = line.cut('#')
-    row = parse_row(marks.trim().char_list().filter(mark => mark != ' '), index + 1)
+    row = parse_row(read_marks(line), index + 1)
     if row.is_empty() { continue }
     if rows.is_empty() { width = row.size }
     if row.size != width { fail FieldError.uneven_row(index + 1, row.size, width) }
