@@ -15,6 +15,8 @@ spec fn keeps_every_rule(trial: Trial, plots: [Plot]) -> Bool {
     and has_no_repeats(plots)
     and is_linked(plots, :watered)
     and is_linked(plots, :dry)
+    and (trial.zones is none
+      or (has_blocks_in_zones(trial, plots) and is_once_in_a_zone(trial, plots)))
 }
 
 spec fn names_real_varieties(trial: Trial, plots: [Plot]) -> Bool {
@@ -55,6 +57,28 @@ spec fn has_no_repeats(plots: [Plot]) -> Bool {
   }
 }
 
+// Every plot has a zone, and every block lies in just one.
+spec fn has_blocks_in_zones(trial: Trial, plots: [Plot]) -> Bool {
+  every a in plots {
+    trial.zone_at(a.at) is not none and every b in plots {
+      if a.treatment == b.treatment and a.block == b.block {
+        trial.zone_at(a.at) == trial.zone_at(b.at)
+      }
+    }
+  }
+}
+
+// One failed valve can't lose two plots of a variety, unless it's a reference.
+spec fn is_once_in_a_zone(trial: Trial, plots: [Plot]) -> Bool {
+  every index, plot in plots {
+    every earlier in plots[..index] {
+      if earlier.variety == plot.variety and trial.zone_at(earlier.at) == trial.zone_at(plot.at) {
+        plot.variety < trial.varieties.size and trial.varieties[plot.variety].is_reference
+      }
+    }
+  }
+}
+
 // Whether no variety is in both a block of the group and a block outside it.
 spec fn is_isolated(plots: [Plot], treatment: Treatment, group: Set<Size>) -> Bool {
   every a in plots {
@@ -82,7 +106,15 @@ spec fn is_linked(plots: [Plot], treatment: Treatment) -> Bool {
   }
 }
 
-pub type BrokenRule = unknown_variety | seed | treatments | ground | repeat | links
+pub type BrokenRule =
+  | unknown_variety
+  | seed
+  | treatments
+  | ground
+  | repeat
+  | links
+  | block_zone
+  | zone_repeat
 
 pub fn accept(take trial: Trial, take plots: List<Plot>) -> Layout {
   claim succeeds == keeps_every_rule(old trial, old plots)
@@ -94,6 +126,11 @@ pub fn accept(take trial: Trial, take plots: List<Plot>) -> Layout {
   if not check_ground(trial, plots) { fail BrokenRule.ground }
   if not check_repeats(plots) { fail BrokenRule.repeat }
   if not (check_links(plots, :watered) and check_links(plots, :dry)) { fail BrokenRule.links }
+  if trial.zones is not none {
+    if not check_block_zones(trial, plots) { fail BrokenRule.block_zone }
+    if not check_zone_repeats(trial, plots) { fail BrokenRule.zone_repeat }
+  }
+
   Layout { trial, plots }
 }
 
@@ -132,6 +169,31 @@ fn check_repeats(plots: [Plot]) -> Bool {
   for plot in plots {
     if not positions.add(plot.at) { return false }
     if not entries.add((plot.treatment, plot.block, plot.variety)) { return false }
+  }
+
+  true
+}
+
+fn check_block_zones(trial: Trial, plots: [Plot]) -> Bool {
+  claim result == has_blocks_in_zones(trial, plots)
+
+  plots.all(a => {
+    zone = trial.zone_at(a.at)
+    zone is not none
+      and plots.all(
+        b => a.block != b.block or a.treatment != b.treatment or trial.zone_at(b.at) == zone
+      )
+  })
+}
+
+fn check_zone_repeats(trial: Trial, plots: [Plot]) -> Bool {
+  proved require names_real_varieties(trial, plots)
+  claim result == is_once_in_a_zone(trial, plots)
+
+  var entries = Set<(Char?, Size)>()
+  for plot in plots {
+    is_new = entries.add((trial.zone_at(plot.at), plot.variety))
+    if not (is_new or trial.varieties[plot.variety].is_reference) { return false }
   }
 
   true

@@ -1,6 +1,7 @@
 import random
 import ./field
 import ./varieties { Variety }
+import ./zones
 
 // Ten seeds sow a plot. The last variety has the seed for only one.
 fn small_trial() -> Trial {
@@ -58,6 +59,26 @@ test "a layout that misuses the ground is refused" {
 test "blocks that are linked only in the other treatment are refused" {
   link = each(2, 6)
   expect accept_changed((edit plots) => { plots.remove(link) }) fails :links
+}
+
+// The letters are those of the two rows that are sown.
+fn accept_in_zones(watered: Str, dry: Str, is_link_a_reference: Bool) {
+  var trial = small_trial()
+  trial.zones = zones.parse("{watered}.\nXXXXX\nYYYYY\n{dry}Y", trial.field)
+  trial.varieties[0].is_reference = is_link_a_reference
+  _ = accept(trial, good_plots())
+}
+
+test "a block can't cross into another zone, though a link can" {
+  expect accept_in_zones("AABB", "CCDD", false) succeeds
+  expect accept_in_zones("AAAB", "CCDD", true) fails :block_zone
+  expect accept_in_zones("AABB", "CDDD", true) fails :block_zone
+}
+
+test "only a reference is sown twice in a zone" {
+  expect accept_in_zones("AAAA", "CCCC", true) succeeds
+  expect accept_in_zones("AAAA", "CCDD", false) fails :zone_repeat
+  expect accept_in_zones("AABB", "CCCC", false) fails :zone_repeat
 }
 
 test "a chain is followed whatever order its plots are in, and a missing link is noticed" (

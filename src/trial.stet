@@ -2,15 +2,24 @@
 
 import ./field { Buffer, Field, Position, Treatment }
 import ./varieties { Variety }
+import ./zones { Zones }
 
 pub type Positive = Int where 1 <= it <= 1 << 56
 pub type BlockSize = Int where 2 <= it <= 1 << 56
 
-pub data Trial { field: Field, buffer: Buffer, varieties: List<Variety>, seeds_per_plot: Positive }
+pub data Trial {
+  field: Field,
+  buffer: Buffer,
+  varieties: List<Variety>,
+  seeds_per_plot: Positive,
+  zones: Zones? = none,
+}
 
 // A plot that's sown. `variety` is an index into the trial's list, and each treatment counts its
 // own blocks from 0.
 pub data Plot { at: Position, treatment: Treatment, block: Size, variety: Size }
+
+pub fn Trial.zone_at(self, at: Position) -> Char? { (try @zones).letter_at(at) }
 
 // How many plots the variety's seed can sow. Each plot takes one packet.
 pub fn Trial.packets(self, variety: Size) -> Size {
