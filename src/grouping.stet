@@ -67,7 +67,7 @@ pub fn Grouping.swap(edit self, a: Slot, b: Slot) {
 
 // Returns a slot that its cluster of linked blocks could lose and still be linked, and a slot in
 // another cluster. Returns none if there's only one cluster.
-fn Grouping.find_joining_swap(self) -> (Slot, Slot)? {
+fn Grouping.find_joining_swap(self, fixed: Size = 0) -> (Slot, Slot)? {
   var clusters = UnionFind.new(), spare: Slot? = none
   for slot in @slots() {
     // The varieties are numbered after the blocks.
@@ -75,15 +75,17 @@ fn Grouping.find_joining_swap(self) -> (Slot, Slot)? {
   }
 
   home = clusters.find(spare?.block else 0)
-  elsewhere = try @slots().first_where(slot => clusters.find(slot.block) != home)
+  elsewhere =
+    try @slots().first_where(slot => slot.block >= fixed and clusters.find(slot.block) != home)
   (spare else panic("there are enough repeats to link the blocks"), elsewhere)
 }
 
 // Swaps varieties until all of the blocks are linked. For n blocks, that takes n - 1 plots beyond
 // each variety's first. With that many, separate clusters must have a spare link among them, and
-// each swap trades one for a join.
-pub fn Grouping.link(edit self) {
-  while @find_joining_swap() is some((spare, elsewhere)) { @swap(spare, elsewhere) }
+// each swap trades one for a join. The first `fixed` blocks are left alone, if the rest have the
+// repeats to do without their spare links.
+pub fn Grouping.link(edit self, fixed: Size = 0) {
+  while @find_joining_swap(fixed) is some((spare, elsewhere)) { @swap(spare, elsewhere) }
 }
 
 // Whether a chain of shared varieties leads from one block to the other.
