@@ -78,7 +78,7 @@ fn Planner.least_sown(self, varieties: [Size], treatment: Treatment) -> Size? {
 
 // Whether blocks of these sizes can hold these numbers of plots with no variety twice in a block.
 // This is the Gale-Ryser condition: any n varieties can have at most n plots in each block.
-fn can_fill(block_sizes: [Int], plot_counts: [Size]) -> Bool {
+pub fn can_fill(block_sizes: [Int], plot_counts: [Size]) -> Bool {
   largest = block_sizes.max() else 0
   var plots = 0
   for index, count in plot_counts.sorted_by(count => -count).first_items(largest) {
@@ -108,10 +108,7 @@ fn Planner.is_full(self, treatment: Treatment) -> Bool {
 // are sown.
 fn Planner.wanted_reference(self, treatment: Treatment, coming: Size) -> Size? {
   per_block = min(@wishes.references_per_block, @references.size)
-  sizes = @site(treatment).block_sizes(@stock.total(treatment) + coming)
-
-  // A block keeps a plot for some other variety, unless it has only just been opened.
-  wanted = sizes.sum(size => min(per_block, max(size - 1, 1)))
+  wanted = @site(treatment).references_wanted(@stock.total(treatment) + coming, per_block)
   if @references.sum(variety => @stock.plots(variety, treatment)) >= wanted { return none }
   @least_sown(@references, treatment)
 }

@@ -14,15 +14,15 @@ type Strip = List<Position>
 // One more block in a strip, and how many more plots that brings into use.
 type Opening { strip: Size, plots: Int, share_used: F64 }
 
-// The ground that one treatment has. Its openings are in the order in which they're used.
+// The ground of one treatment or zone. Its openings are in the order in which they're used.
 pub type Site { strips: List<Strip>, openings: List<Opening> }
 
 // Splits a row's trial plots wherever the gap between two is too long for a block.
-fn runs_in_row(field: Field, buffer: Buffer, treatment: Treatment, row: Size) -> List<Strip> {
+fn runs_in_row(field: Field, row: Size, can_use: fn(Position) -> Bool) -> List<Strip> {
   var runs = List<Strip>(), previous: Int? = none
   for column in 0..field.width {
     at = Position { row, column }
-    if field.trial_treatment(at, buffer) != treatment { continue }
+    if not can_use(at) { continue }
     if previous is some(left) and column - left <= longest_step {
       runs[runs.size - 1].push(at)
     } else {
@@ -78,11 +78,15 @@ fn list_openings(strips: [Strip], block_size: Int) -> List<Opening> {
 }
 
 pub fn Site.new(field: Field, buffer: Buffer, treatment: Treatment, block_size: Size) -> Site {
+  Site.of(field, block_size, at => field.trial_treatment(at, buffer) == treatment)
+}
+
+pub fn Site.of(field: Field, block_size: Size, can_use: fn(Position) -> Bool) -> Site {
   require block_size >= 2
 
   var strips = List<Strip>()
   for row in 0..field.rows.size {
-    for run in runs_in_row(field, buffer, treatment, row) { thread(edit strips, run) }
+    for run in runs_in_row(field, row, can_use) { thread(edit strips, run) }
   }
 
   openings = list_openings(strips, block_size)
@@ -91,6 +95,16 @@ pub fn Site.new(field: Field, buffer: Buffer, treatment: Treatment, block_size: 
 
 // The most plots that the site's blocks can hold.
 pub fn Site.capacity(self) -> Int { @openings.sum(opening => opening.plots) }
+
+// The most plots that would fit in the blocks that this many need.
+pub fn Site.room_opened(self, plot_count: Int) -> Int {
+  var room = 0
+  for opening in @openings {
+    if room < plot_count { room += opening.plots }
+  }
+
+  room
+}
 
 // How much of one strip is used.
 type Usage { plots: Int = 0, blocks: Int = 0 }
@@ -124,6 +138,11 @@ fn Site.usages(self, plot_count: Int) -> List<Usage> {
 // The sizes of the blocks that `blocks` would form, in no particular order.
 pub fn Site.block_sizes(self, plot_count: Int) -> List<Int> {
   @usages(plot_count).flat_map(usage => usage.block_sizes())
+}
+
+// A block keeps a plot for some other variety, unless it has only just been opened.
+pub fn Site.references_wanted(self, plot_count: Int, per_block: Int) -> Int {
+  @block_sizes(plot_count).sum(size => min(per_block, max(size - 1, 1)))
 }
 
 // Returns each block's plots, from the top of the field to the bottom.

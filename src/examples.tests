@@ -5,6 +5,7 @@ import ./field { Position, Treatment }
 import ./layout { Layout }
 import ./trial { Plot, Trial }
 import ./varieties { Variety }
+import ./zones
 
 pub fn one_of(choices: [Str], edit rng: random.Rng) -> Text { choices[rng.below(choices.size)] }
 
@@ -27,6 +28,14 @@ pub fn trial_of(drawing: Str, reference_seeds: [Size], other_seeds: [Size]) -> T
   }
 
   Trial { field: field.parse(drawing.replace("/", "\n")), buffer: 1, varieties, seeds_per_plot: 1 }
+}
+
+// The drawing is of the zones. Those from A to M are watered, and the rest are dry.
+pub fn zoned_trial(drawing: Str, reference_seeds: [Size], other_seeds: [Size]) -> Trial {
+  marks = drawing.char_list()
+    .map(mark => if mark == '.' { mark } else if mark <= 'M' { 'W' } else { 'D' })
+  trial = trial_of(Text.from_chars(marks), reference_seeds, other_seeds)
+  Trial { ..trial, zones: zones.parse(drawing.replace("/", "\n"), trial.field) }
 }
 
 // A layout that was made by hand, so that the printouts' tests don't depend on the search. The

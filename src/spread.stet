@@ -1,0 +1,158 @@
+// Which varieties are sown in each of one treatment's zones.
+//
+// Each change returns a new Spread, or none if its plots couldn't be dealt into linked blocks with
+// only references repeated in a zone.
+
+import ./allocation
+import ./blocks { Site }
+import ./field { Treatment }
+import ./linking { Sowing }
+import ./trial { Trial, Wishes }
+import ./zones { Zones }
+
+// One zone's ground, and the plots that it's been given.
+pub type Share {
+  pub readonly site: Frozen<Site>,
+  pub readonly plot_counts: List<Size>,
+  pub readonly references: Int = 0,
+  pub readonly others: Int = 0,
+  pub readonly room_for_others: Int,  // if every block is to have its references
+  plot_limit: Int,
+}
+
+fn Share.new(take site: Site, variety_count: Size, references_per_block: Int) -> Share {
+  var room_for_others = 0
+  for plots in 0..=site.capacity() {
+    room_for_others =
+      max(room_for_others, plots - site.references_wanted(plots, references_per_block))
+  }
+
+  Share {
+    plot_counts: List.filled(variety_count, Size(0)),
+    room_for_others,
+    plot_limit: site.capacity(),
+    site: Frozen.of(site),
+  }
+}
+
+pub fn Share.total(self) -> Int { @references + @others }
+
+pub fn Share.is_full(self) -> Bool { @total() >= @plot_limit }
+
+fn Share.block_sizes(self) -> List<Int> { @site.block_sizes(@total()) }
+
+pub fn Share.block_count(self) -> Int { @block_sizes().size }
+
+pub fn Share.has_lone_plot(self) -> Bool { @block_sizes().has(1) }
+
+// Whether one more plot would fit with no more blocks.
+pub fn Share.has_gap(self) -> Bool { @site.room_opened(@total()) > @total() }
+
+// The shares are in letter order.
+pub type Spread { pub readonly shares: List<Share>, is_reference: List<Bool> }
+
+// Begins with nothing sown, and leaves out any zone that has no room for a block.
+pub fn Spread.new(trial: Trial, zones: Zones, treatment: Treatment, wishes: Wishes) -> Spread {
+  (included, is_reference) = (trial.included(), trial.varieties.map(each => each.is_reference))
+  block_size = min(wishes.block_size, included.size)
+  per_block = min(wishes.references_per_block, included.count(variety => is_reference[variety]))
+  var shares = List<Share>()
+  for zone in zones.all {
+    site = Site.of(trial.field, block_size, at => {
+      zones.letter_at(at) == zone.letter
+        and trial.field.trial_treatment(at, trial.buffer) == treatment
+    })
+
+    if site.capacity() > 0 { shares.push(Share(site, is_reference.size, per_block)) }
+  }
+
+  Spread { shares, is_reference }
+}
+
+// Returns the indexes of the shares. Earlier letters win ties.
+pub fn Spread.zones_by<K: Ordered>(self, key: fn(Size, Share) -> K) -> List<Size> {
+  keys = List.filled_by(@shares.size, zone => key(zone, @shares[zone]))
+  var zones = List.filled_by(@shares.size, zone => Size(zone))
+  zones.sort_with((a, b) => keys[a] < keys[b])
+  zones
+}
+
+pub fn Spread.limit_plots(edit self, zone: Size, limit: Int) {
+  require limit >= @shares[zone].total()
+
+  @shares[zone].plot_limit = limit
+}
+
+fn Spread.count(edit self, variety: Size, zone: Size, change: Int) {
+  edit share = @shares[zone]
+  share.plot_counts[variety] += change
+  if @is_reference[variety] { share.references += change } else { share.others += change }
+}
+
+// A variety with one plot fits wherever there's room.
+fn Spread.can_fill(self, zone: Size) -> Bool {
+  share = @shares[zone]
+  allocation.can_fill(share.block_sizes(), share.plot_counts.filter(count => count > 1))
+}
+
+fn Spread.can_link(self) -> Bool {
+  linking.can_link(@shares.map(share => Sowing {
+    block_sizes: share.block_sizes().map(size => Size(size)),
+    plot_counts: share.plot_counts,
+  }))
+}
+
+fn Spread.can_take(self, variety: Size, zone: Size) -> Bool {
+  not @shares[zone].is_full()
+    and (@is_reference[variety] or @shares[zone].plot_counts[variety] == 0)
+}
+
+// A repeat links any block that it opens. A variety's first plot doesn't, so it needs a gap.
+pub fn Spread.with_plot(self, variety: Size, zone: Size) -> Spread? {
+  if not @can_take(variety, zone) { return none }
+  var changed = copy self
+  changed.count(variety, zone, 1)
+  if changed.can_fill(zone) { changed } else { none }
+}
+
+// Moves the non-reference variety with the fewest plots, since it's least likely to be a link.
+fn Spread.shifted(self, from: Size, to: Size) -> Spread? {
+  var movers = List<Size>()
+  for variety, count in @shares[from].plot_counts {
+    if count > 0 and not @is_reference[variety] and @can_take(variety, to) { movers.push(variety) }
+  }
+
+  mover = try movers.min_by(variety => @shares.sum(share => share.plot_counts[variety]))
+  var changed = try @with_plot(mover, to)
+  changed.count(mover, from, -1)
+  changed
+}
+
+// Moves one non-reference plot.
+pub fn Spread.with_move(self, from: Size, to: Size) -> Spread? {
+  changed = try @shifted(from, to)
+  if changed.can_fill(from) and changed.can_link() { changed } else { none }
+}
+
+// Gives the variety one more plot, and the zone one more plot. If the variety is there already, it
+// goes to another zone, and a chain of other varieties moves up to make way.
+pub fn Spread.with_repeat(self, variety: Size, zone: Size) -> Spread? {
+  if @can_take(variety, zone) { return @with_plot(variety, zone) }
+  if @shares[zone].is_full() or @shares.all(share => share.plot_counts[variety] > 0) { return none }
+
+  // Each spread is one plot short in the zone that's at the same index.
+  var gaps: List<Size> = [zone], spreads: List<Spread> = [self], next = 0
+  while next < gaps.size {
+    for from in 0..@shares.size {
+      if gaps.has(from) { continue }
+      moved = spreads[next].shifted(from, gaps[next]) else continue
+      if moved.with_plot(variety, from) is some(done) and done.can_link() { return done }
+      gaps.push(from)
+      spreads.push(moved)
+    }
+
+    next += 1
+  }
+
+  none
+}

@@ -1,0 +1,39 @@
+import ./examples { zoned_trial }
+
+// Each word has the varieties of one watered zone, and 0 is a reference. Blocks have three plots.
+fn sown(drawing: Str, words: Str) -> Spread {
+  trial = zoned_trial(drawing, [9], [9, 9, 9, 9, 9])
+  wishes = Wishes { block_size: 3, replicates: 2, references_per_block: 1 }
+  var spread = Spread(trial, trial.zones else panic("it has zones"), :watered, wishes)
+  for zone, word in words.words().list() {
+    for digit in word.bytes { spread.count(digit - '0', zone, 1) }
+  }
+
+  spread
+}
+
+test "a zone has blocks on its own ground, and keeps room for their references" {
+  shares = sown("AAAAAAABCCC.PP", "").shares
+  expect shares.map(share => (share.plot_limit, share.room_for_others)) == [(7, 4), (3, 2)]
+}
+
+test "only a reference is repeated in a zone, and only in another block" {
+  drawing = "AAAAAABB"
+  expect sown(drawing, "012").with_plot(0, 0) == sown(drawing, "0012")
+  expect sown(drawing, "012").with_plot(1, 0) is none
+  expect sown(drawing, "01").with_plot(0, 0) is none
+  expect sown(drawing, "01 02").with_plot(1, 1) is none
+}
+
+test "a plot isn't moved if that would leave a block with no link" {
+  drawing = "AAAAAABBBBBB"
+  expect sown(drawing, "123 14").with_move(0, 1) == sown(drawing, "13 124")
+  expect sown(drawing, "123 145").with_move(0, 1) is none
+}
+
+test "other varieties make way for a repeat, even through a third zone" {
+  drawing = "AAABBBCC"
+  expect sown(drawing, "01 02").with_repeat(1, 0) == sown(drawing, "012 01")
+  expect sown(drawing, "12 013 02").with_repeat(1, 0) == sown(drawing, "123 012 01")
+  expect sown(drawing, "12 12 12").with_repeat(1, 0) is none
+}
