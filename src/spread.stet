@@ -48,6 +48,11 @@ pub fn Share.has_lone_plot(self) -> Bool { @block_sizes().has(1) }
 // Whether one more plot would fit with no more blocks.
 pub fn Share.has_gap(self) -> Bool { @site.room_opened(@total()) > @total() }
 
+pub fn Share.next_block_room(self) -> Int {
+  opened = @site.room_opened(@total())
+  @site.room_opened(opened + 1) - opened
+}
+
 // The shares are in letter order.
 pub type Spread { pub readonly shares: List<Share>, is_reference: List<Bool> }
 
