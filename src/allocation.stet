@@ -9,6 +9,7 @@
 import random
 import ./blocks { Site }
 import ./field { Treatment }
+import ./spending { Spender }
 import ./stock { Stock }
 import ./trial { Trial, Wishes }
 
@@ -118,39 +119,19 @@ fn Planner.add_reference(edit self, treatment: Treatment, coming: Size) -> Bool 
   @wanted_reference(treatment, coming) is some(variety) and @try_add(treatment, variety)
 }
 
-// The treatments take turns, so that they share a reference whose seed runs out.
-fn Planner.add_references(edit self) {
-  loop {
-    added_watered = @add_reference(:watered, coming: 0)
-    added_dry = @add_reference(:dry, coming: 0)
-    if not (added_watered or added_dry) { return }
-  }
-}
+Planner is Spender {
+  fn assigned(self) -> read Stock { @stock }
 
-// Gives each variety with fewer than `round` plots one more. The treatment that has fewer plots
-// goes first, so that they share the odd packets.
-fn Planner.add_round(edit self, round: Int) {
-  for variety in copy @included {
-    first = if @stock.total(:dry) < @stock.total(:watered) { Treatment.dry } else { :watered }
-    for treatment in [first, first.other()] {
-      if @stock.plots(variety, treatment) >= round or @stock.packets_left(variety) == 0 { continue }
-
-      // If this plot would open a block, that block's references come before it.
-      while @add_reference(treatment, coming: 1) {}
-
-      if @stock.plots(variety, treatment) < round { _ = @try_add(treatment, variety) }
-    }
-  }
-}
-
-fn Planner.add_references_and_replicates(edit self) {
-  @add_references()
-  for round in 2..=@wishes.replicates {
-    @add_round(round)
-    if @stock.most_plots() < round { break }
+  fn add_missing_reference(edit self, treatment: Treatment) -> Bool {
+    @add_reference(treatment, coming: 0)
   }
 
-  @add_references()
+  fn add_replicate(edit self, treatment: Treatment, variety: Size, round: Int) {
+    // If this plot would open a block, that block's references come before it.
+    while @add_reference(treatment, coming: 1) {}
+
+    if @stock.plots(variety, treatment) < round { _ = @try_add(treatment, variety) }
+  }
 }
 
 // Whether a replicate has a plot that a missing reference could have had.
@@ -175,7 +156,7 @@ fn Planner.has_unfinished_block(self, treatment: Treatment) -> Bool {
 fn Planner.spend_the_rest(edit self) -> Stock {
   loop {
     var attempt = copy self
-    attempt.add_references_and_replicates()
+    spending.add_references_and_replicates(edit attempt, @included, @wishes.replicates)
     unfinished = Treatment.all.filter(treatment => attempt.has_unfinished_block(treatment))
     if unfinished.is_empty() { return take attempt.stock }
 
@@ -187,15 +168,20 @@ fn Planner.spend_the_rest(edit self) -> Stock {
   }
 }
 
-// Returns the watered allocation and then the dry one.
-pub fn allocate(trial: Trial, wishes: Wishes, edit rng: random.Rng) -> List<Allocation> {
+// Returns the included varieties in the order in which they get their replicates.
+pub fn rank(trial: Trial, edit rng: random.Rng) -> List<Size> {
   var included = trial.included()
   if included.size < 2 { fail Shortage.varieties(included.size) }
 
   // If the ground runs out partway through a round, those with the least seed are spared.
   rng.shuffle(edit included)
   included.sort_by(variety => -trial.packets(variety))
+  included
+}
 
+// Returns the watered allocation and then the dry one.
+pub fn allocate(trial: Trial, wishes: Wishes, edit rng: random.Rng) -> List<Allocation> {
+  included = rank(trial, edit rng)
   block_size = min(wishes.block_size, included.size)
   sites = Treatment.all.map(each => Site(trial.field, trial.buffer, each, block_size))
   var planner = Planner {
