@@ -18,6 +18,7 @@ pub type Shortage =
   | varieties(included: Int)
   | ground(treatment: Treatment, capacity: Int, included: Int)
   | seed(needed: Int, spare: Int)
+  | zones
 
 pub Shortage is Shown {
   fn text(self) -> LogLine {
@@ -26,6 +27,7 @@ pub Shortage is Shown {
         "a trial needs two varieties with the seed for two plots each, and the list has {included}"
       :ground(treatment, capacity, included) => "the {treatment} ground has room for {capacity} plots, too few to hold {included} varieties and link their blocks. Try fewer varieties, larger blocks or a narrower buffer"
       :seed(needed, spare) => "linking the blocks takes {needed} extra plots, and there's seed for {spare}. Try larger blocks or fewer seeds per plot"
+      :zones => "the trial fits the field, but no way was found to fit and link its blocks in these zones, where only a reference may be sown twice in a zone. Try more reference seed, larger blocks or fewer varieties"
     }
   }
 }

@@ -8,6 +8,7 @@ import ./field
 import ./layout { Layout }
 import ./trial { Trial, Wishes }
 import ./varieties { Variety }
+import ./zones
 
 // Bands of watered and dry ground, with rocks, and sometimes a pond or a track. Slashes separate
 // the rows.
@@ -54,6 +55,25 @@ pub fn rough_trial(edit rng: random.Rng) -> Trial {
     varieties,
     seeds_per_plot,
   }
+}
+
+// Cuts a rough trial's field into patches, and gives each treatment up to four letters for them.
+pub fn zoned_trial(edit rng: random.Rng) -> Trial {
+  trial = rough_trial(edit rng)
+  (height, width) = (rng.between(1, 6), rng.between(2, 10))
+  letters = ["MAZC"[..rng.between(1, 4)], "BXND"[..rng.between(1, 4)]]
+  var patches = Map<(Int, Int), Int>(), drawing = ""
+  for row, grounds in trial.field.rows {
+    for column, ground in grounds {
+      own = letters[Int(ground.zone() else field.Treatment.dry)]
+      patch = copy patches.get_or_insert((row / height, column / width), rng.below(12))
+      drawing.add(own[patch % own.size..][..1])
+    }
+
+    drawing.add("\n")
+  }
+
+  Trial { ..trial, zones: zones.parse(drawing, trial.field) }
 }
 
 pub fn wishes(edit rng: random.Rng) -> Wishes {
