@@ -29,7 +29,7 @@ fn link_choices(
 }
 
 // Opens one more block in the zone, with a link and then the plot that `fill` adds.
-fn open_block(
+pub fn open_block(
   edit plan: ZonePlan,
   treatment: Treatment,
   zone: Size,
@@ -61,7 +61,7 @@ fn zone_choices(
   variety: Size,
   is_thrifty: Bool,
 ) -> List<Size> {
-  has_reference_seed = plan.references.any(each => plan.stock.packets_left(each) > 0)
+  has_reference_seed = plan.has_reference_seed()
   plan.spread(treatment).zones_by((zone, share) => {
     cost = if is_thrifty and not share.has_gap() { (1, -share.next_block_room()) } else { (0, 0) }
     crowding = if plan.references.has(variety) {

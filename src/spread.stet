@@ -133,10 +133,39 @@ fn Spread.shifted(self, from: Size, to: Size) -> Spread? {
   changed
 }
 
+pub data Move { from: Size, to: Size }
+
+// The moves that would make the zones more even, or give an odd plot to an earlier letter. Those
+// that would help most come first.
+pub fn Spread.evening_moves(self) -> List<Move> {
+  var moves = List<Move>()
+  for to, taker in @shares {
+    for from, giver in reverse @shares {
+      if (giver.others - 1, from) > (taker.others, to) { moves.push(Move { from, to }) }
+    }
+  }
+
+  moves.sorted_by(move => @shares[move.to].others - @shares[move.from].others)
+}
+
+fn Spread.is_sound_after(self, move: Move) -> Bool {
+  [move.from, move.to].all(zone => @can_fill(zone) and not @shares[zone].has_lone_plot())
+    and @can_link()
+}
+
 // Moves one non-reference plot.
-pub fn Spread.with_move(self, from: Size, to: Size) -> Spread? {
-  changed = try @shifted(from, to)
-  if changed.can_fill(from) and changed.can_link() { changed } else { none }
+pub fn Spread.with_move(self, move: Move) -> Spread? {
+  changed = try @shifted(move.from, move.to)
+  if changed.is_sound_after(move) { changed } else { none }
+}
+
+// Moves one non-reference plot and one of this reference, between the same two zones.
+pub fn Spread.with_both_moves(self, move: Move, reference: Size, its_move: Move) -> Spread? {
+  var changed = copy self
+  changed.count(reference, its_move.from, -1)
+  changed = try changed.shifted(move.from, move.to)
+  changed = try changed.with_plot(reference, its_move.to)
+  if changed.is_sound_after(move) { changed } else { none }
 }
 
 // Gives the variety one more plot, and the zone one more plot. If the variety is there already, it

@@ -6,6 +6,7 @@ import ./allocation { Allocation, Shortage }
 import ./field { Treatment }
 import ./first_plots
 import ./spending { Spender }
+import ./spread { Move }
 import ./stock { Stock }
 import ./trial { Trial, Wishes }
 import ./zone_plan { ZonePlan }
@@ -36,14 +37,12 @@ fn Planner.try_add(edit self, treatment: Treatment, variety: Size, zone: Size) -
 fn Planner.zones_for_reference(self, treatment: Treatment, variety: Size) -> List<Size> {
   spread = @plan.spread(treatment)
   zones = spread.zones_by((_, share) => {
-    (share.plot_counts[variety], F64(share.references + 1) / F64(share.site.capacity()))
+    (references, capacity) = (share.references + 1, share.site.capacity())
+    crowds_others = capacity - references < min(share.room_for_others, @plan.others.size)
+    (crowds_others, share.plot_counts[variety], F64(references) / F64(capacity))
   })
 
-  zones.filter(zone => {
-    counts = spread.shares[zone].plot_counts
-    spread.shares[zone].total() > 0
-      and @plan.references_in_turn(treatment, zone).all(other => counts[other] >= counts[variety])
-  })
+  zones.filter(zone => spread.shares[zone].total() > 0 and @plan.has_turn(variety, treatment, zone))
 }
 
 Planner is Spender {
@@ -94,6 +93,68 @@ fn Planner.spend_the_rest(take self, included: [Size], replicates: Int) -> Plann
   }
 }
 
+// Moves a plot to another zone, and adds any references that it needs there.
+fn Planner.try_move(edit self, treatment: Treatment, move: Move) -> Bool {
+  var attempt = copy self
+  while attempt.add_reference(treatment, move.to, coming: 1) {}
+
+  moved = attempt.plan.spread(treatment).with_move(move) else return false
+  @plan = take attempt.plan
+  @plan.spreads[Int(treatment)] = moved
+  true
+}
+
+// Moves a plot, and a reference with it or in exchange for it, if neither zone is then short of
+// one.
+fn Planner.try_both_moves(edit self, treatment: Treatment, move: Move, its_move: Move) -> Bool {
+  counts = @plan.spread(treatment).shares[its_move.from].plot_counts
+  reference = @plan.references_in_turn(treatment, its_move.to).first_where(variety => {
+    counts[variety] > 0
+      and @plan.references.all(other => counts[other] <= counts[variety])
+      and @plan.has_turn(variety, treatment, its_move.to)
+  }) else return false
+
+  moved = @plan.spread(treatment).with_both_moves(move, reference, its_move) else return false
+  for zone in [move.from, move.to] {
+    share = moved.shares[zone]
+    if share.references < share.site.references_wanted(share.total(), @references_per_block) {
+      return false
+    }
+  }
+
+  @plan.spreads[Int(treatment)] = moved
+  true
+}
+
+// Moves a plot into a new block, which another variety is repeated to link. That's the last resort,
+// so it isn't done for an odd plot, or if there's a reference or a repeat to spare.
+fn Planner.try_move_with_link(edit self, treatment: Treatment, move: Move) -> Bool {
+  shares = @plan.spread(treatment).shares
+  repeats = @plan.stock.total(treatment) - @plan.references.size - @plan.others.size
+  if shares[move.from].others == shares[move.to].others + 1
+      or @plan.has_reference_seed()
+      or repeats >= shares.sum(share => share.block_count()) {
+    return false
+  }
+
+  first_plots.open_block(edit @plan, treatment, move.to, saves_references: false, linked => {
+    linked.with_move(move)
+  })
+}
+
+fn Planner.even_one_plot(edit self, treatment: Treatment) -> Bool {
+  for move in @plan.spread(treatment).evening_moves() {
+    if @try_move(treatment, move)
+        or @try_both_moves(treatment, move, move)
+        or @try_both_moves(treatment, move, Move { from: move.to, to: move.from })
+        or @try_move_with_link(treatment, move) {
+      return true
+    }
+  }
+
+  false
+}
+
 // Returns the watered zones' allocations and then the dry zones', each in letter order.
 pub fn allocate(
   trial: Trial,
@@ -109,7 +170,11 @@ pub fn allocate(
   }
 
   references_per_block = min(wishes.references_per_block, plan.references.size)
-  spent = Planner { plan, references_per_block }.spend_the_rest(included, wishes.replicates)
+  var spent = Planner { plan, references_per_block }.spend_the_rest(included, wishes.replicates)
+  for treatment in Treatment.all {
+    while spent.even_one_plot(treatment) {}
+  }
+
   spent.plan.spreads.map(spread => {
     spread.shares.map(share => Allocation {
       site: share.site.value,

@@ -1,5 +1,7 @@
+import ./blocks { Site }
 import ./drawn
 import ./examples { zoned_trial }
+import ./varieties { Variety }
 
 const usual = Wishes { block_size: 4, replicates: 2, references_per_block: 1 }
 
@@ -48,4 +50,103 @@ test "two plots that would each be alone in a block share one" {
 test "the zones are blamed only if the trial would fit without them" {
   expect counts(strips([9], [9]), [], [4, 4, 4, 4, 4]) fails Shortage.zones
   expect counts(strips([9], [9]), [], [3, 2, 2, 2, 2]) fails :seed(2, 1)
+}
+
+test "the zones are evened even if that takes another link, so long as there's seed for it" {
+  (drawing, wishes) = (strips([12, 12], [12, 12]), Wishes { ..usual, replicates: 1 })
+  expect counts(drawing, [], [4, 4, 4, 2, 2, 2, 2, 2], wishes) == "0+6 0+5 / 0+6 0+5"
+  expect counts(drawing, [], [4, 4, 2, 2, 2, 2, 2, 2], wishes) == "0+6 0+4 / 0+6 0+4"
+}
+
+test "on roomy ground, seed and zones alone settle the counts" (seed: Int) {
+  var rng = random.new(seed)
+  for _ in 0..5 {
+    (watered, dry) = (rng.between(1, 4), rng.between(1, 4))
+    (first, wishes) = (rng.between(1, 3), drawn.wishes(edit rng))
+    others = List.filled_by(rng.between(4, 20), _ => Size(rng.between(2, 9)))
+    drawing = strips(List.filled(watered, Size(100)), List.filled(dry, Size(100)))
+    given = allocated(zoned_trial(drawing, List.filled(first, Size(999)), others), wishes)
+    most = min(watered, wishes.replicates) + min(dry, wishes.replicates)
+    for index, packets in others {
+      expect given.sum(zones => zones.sum(zone => zone.plot_counts[first + index]))
+        == min(packets, most)
+    }
+
+    for zones in given {
+      total = zones.sum(zone => zone.plot_counts[first..].sum())
+      for index, zone in zones {
+        expect zone.plot_counts[first..].sum() == (total - index).ceil_div(zones.size)
+        expect is_within_one(zone.plot_counts[..first])
+        sizes = zone.site.block_sizes(zone.plot_counts.sum())
+        per_block = min(wishes.references_per_block, first)
+        expect zone.plot_counts[..first].sum() >= sizes.sum(size => min(per_block, size - 1))
+      }
+    }
+  }
+}
+
+fn is_within_one(plots: [Size]) -> Bool { plots.all(a => plots.all(b => a <= b + 1)) }
+
+// The most non-reference plots that a site holds with a reference in each block.
+fn most_others(site: Site) -> Int {
+  List
+      .filled_by(site.capacity() + 1, plots => site.block_sizes(plots))
+      .filter(sizes => not sizes.has(1))
+      .map(sizes => sizes.sum(size => size - 1))
+      .max()
+    else 0
+}
+
+// Finds out by dealing, each variety into the zones that have the most room left.
+fn can_deal(take room: List<Int>, plot_counts: [Int]) -> Bool {
+  for count in plot_counts {
+    room.sort_by(left => -left)
+    if room.count(left => left > 0) < count { return false }
+    for zone in 0..count { room[zone] -= 1 }
+  }
+
+  true
+}
+
+test "on rough ground, no other way of sharing the zones would fit a replicate that's missing" (
+  seed: Int,
+) {
+  var rng = random.new(seed)
+  for _ in 0..10 {
+    var trial = drawn.zoned_trial(edit rng)
+    for edit variety in trial.varieties { variety.is_reference = false }
+    trial.varieties[0] = Variety { name: "plenty", seeds: 99_999, is_reference: true }
+    wishes = Wishes { ..drawn.wishes(edit rng), references_per_block: 1 }
+    given = allocated(trial, wishes) catch Shortage(_) { continue }
+    for zones in given {
+      // The reference's own replicates may have taken more blocks than the others need.
+      room =
+        zones.map(zone => min(most_others(zone.site), zone.site.capacity() - zone.plot_counts[0]))
+      plots = List.filled_by(
+        trial.varieties.size,
+        variety => Int(zones.sum(zone => zone.plot_counts[variety])),
+      )
+      for variety in trial.included()[1..] {
+        sown = given.sum(each => each.sum(zone => zone.plot_counts[variety]))
+        if sown == trial.packets(variety) or plots[variety] >= wishes.replicates { continue }
+        var more = copy plots
+        more[variety] += 1
+        expect not can_deal(room, more[1..])
+      }
+
+      others = zones.map(zone => zone.plot_counts[1..].sum())
+      for zone, count in others {
+        expect count >= room[zone] or others.all(other => other <= count + 1)
+      }
+    }
+  }
+}
+
+test "blocks of two are evened by moving a reference as well, one way or the other" {
+  drawing = strips([20, 20, 20, 20], [20, 20, 20, 20])
+  in_twos = Wishes { ..usual, block_size: 2 }
+  expect counts(drawing, [99, 99], [4, 4, 4, 4, 2, 2, 2], in_twos).starts_with("3+3 3+3 3+3 2+2 /")
+  expect counts(drawing, [99, 99, 99], [4, 2, 8, 2], Wishes { ..in_twos, replicates: 4 })
+      .count("+2")
+    == 8
 }

@@ -25,6 +25,10 @@ pub fn ZonePlan.new(trial: Trial, zones: Zones, wishes: Wishes, included: [Size]
 
 pub fn ZonePlan.spread(self, treatment: Treatment) -> read Spread { @spreads[Int(treatment)] }
 
+pub fn ZonePlan.has_reference_seed(self) -> Bool {
+  @references.any(variety => @stock.packets_left(variety) > 0)
+}
+
 // The references that have seed left, beginning with the one whose turn it is in this zone.
 pub fn ZonePlan.references_in_turn(self, treatment: Treatment, zone: Size) -> List<Size> {
   @references.filter(variety => @stock.packets_left(variety) > 0).sorted_by(variety => {
@@ -35,4 +39,10 @@ pub fn ZonePlan.references_in_turn(self, treatment: Treatment, zone: Size) -> Li
     owed = @spreads.sum(each => each.shares.sum(share => max(here - share.plot_counts[variety], 0)))
     (here, left <= owed, @stock.plots(variety, treatment), -left)
   })
+}
+
+// Whether no reference that has seed left has fewer plots in the zone than this one.
+pub fn ZonePlan.has_turn(self, reference: Size, treatment: Treatment, zone: Size) -> Bool {
+  counts = @spread(treatment).shares[zone].plot_counts
+  @references.all(other => counts[other] >= counts[reference] or @stock.packets_left(other) == 0)
 }
