@@ -17,6 +17,7 @@ pub type Share {
   pub readonly references: Int = 0,
   pub readonly others: Int = 0,
   pub readonly room_for_others: Int,  // if every block is to have its references
+  references_per_block: Int,
   plot_limit: Int,
 }
 
@@ -30,6 +31,7 @@ fn Share.new(take site: Site, variety_count: Size, references_per_block: Int) ->
   Share {
     plot_counts: List.filled(variety_count, Size(0)),
     room_for_others,
+    references_per_block,
     plot_limit: site.capacity(),
     site: Frozen.of(site),
   }
@@ -51,6 +53,14 @@ pub fn Share.has_gap(self) -> Bool { @site.room_opened(@total()) > @total() }
 pub fn Share.next_block_room(self) -> Int {
   opened = @site.room_opened(@total())
   @site.room_opened(opened + 1) - opened
+}
+
+// Whether the blocks would be short of references once `coming` more plots are sown. That allows
+// for one more plot if they have a gap, since a small zone may have nothing but a reference to fill
+// it.
+pub fn Share.lacks_reference(self, coming: Size) -> Bool {
+  plots = min(@total() + coming + 1, @site.room_opened(@total() + coming))
+  @references < @site.references_wanted(plots, @references_per_block)
 }
 
 // The shares are in letter order.
@@ -148,15 +158,14 @@ pub fn Spread.evening_moves(self) -> List<Move> {
   moves.sorted_by(move => @shares[move.to].others - @shares[move.from].others)
 }
 
-fn Spread.is_sound_after(self, move: Move) -> Bool {
-  [move.from, move.to].all(zone => @can_fill(zone) and not @shares[zone].has_lone_plot())
-    and @can_link()
+fn Spread.is_sound(self, changed_zones: [Size]) -> Bool {
+  changed_zones.all(zone => @can_fill(zone) and not @shares[zone].has_lone_plot()) and @can_link()
 }
 
 // Moves one non-reference plot.
 pub fn Spread.with_move(self, move: Move) -> Spread? {
   changed = try @shifted(move.from, move.to)
-  if changed.is_sound_after(move) { changed } else { none }
+  if changed.is_sound([move.from, move.to]) { changed } else { none }
 }
 
 // Moves one non-reference plot and one of this reference, between the same two zones.
@@ -165,7 +174,7 @@ pub fn Spread.with_both_moves(self, move: Move, reference: Size, its_move: Move)
   changed.count(reference, its_move.from, -1)
   changed = try changed.shifted(move.from, move.to)
   changed = try changed.with_plot(reference, its_move.to)
-  if changed.is_sound_after(move) { changed } else { none }
+  if changed.is_sound([move.from, move.to]) { changed } else { none }
 }
 
 // Gives the variety one more plot, and the zone one more plot. If the variety is there already, it

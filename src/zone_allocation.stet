@@ -12,16 +12,13 @@ import ./trial { Trial, Wishes }
 import ./zone_plan { ZonePlan }
 import ./zones { Zones }
 
-type Planner { plan: ZonePlan, references_per_block: Int }
+type Planner { plan: ZonePlan }
 
 // Adds a reference if the zone's blocks would be short of them once `coming` more plots are sown.
 fn Planner.add_reference(edit self, treatment: Treatment, zone: Size, coming: Size) -> Bool {
   share = @plan.spread(treatment).shares[zone]
   if share.is_full() { return false }
-
-  // A zone may have so few varieties that only another reference would make its block any larger.
-  plots = min(share.total() + coming + 1, share.site.room_opened(share.total() + coming))
-  share.references < share.site.references_wanted(plots, @references_per_block)
+  share.lacks_reference(coming)
     and @plan.references_in_turn(treatment, zone).first() is some(variety)
     and @try_add(treatment, variety, zone)
 }
@@ -115,11 +112,8 @@ fn Planner.try_both_moves(edit self, treatment: Treatment, move: Move, its_move:
   }) else return false
 
   moved = @plan.spread(treatment).with_both_moves(move, reference, its_move) else return false
-  for zone in [move.from, move.to] {
-    share = moved.shares[zone]
-    if share.references < share.site.references_wanted(share.total(), @references_per_block) {
-      return false
-    }
+  if [move.from, move.to].any(zone => moved.shares[zone].lacks_reference(coming: 0)) {
+    return false
   }
 
   @plan.spreads[Int(treatment)] = moved
@@ -169,8 +163,7 @@ pub fn allocate(
     fail Shortage.zones
   }
 
-  references_per_block = min(wishes.references_per_block, plan.references.size)
-  var spent = Planner { plan, references_per_block }.spend_the_rest(included, wishes.replicates)
+  var spent = Planner { plan }.spend_the_rest(included, wishes.replicates)
   for treatment in Treatment.all {
     while spent.even_one_plot(treatment) {}
   }

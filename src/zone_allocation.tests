@@ -150,3 +150,28 @@ test "blocks of two are evened by moving a reference as well, one way or the oth
       .count("+2")
     == 8
 }
+
+test "a reference that runs out is shared evenly among roomy zones" (seed: Int) {
+  var rng = random.new(seed)
+  for _ in 0..5 {
+    sizes = List.filled(rng.between(2, 4), Size(150))
+    references = [Size(rng.between(2, 16))] + List.filled(rng.below(3), Size(999))
+
+    // With four packets each, these can link the blocks without a reference.
+    others = List.filled_by(rng.between(8, 30), _ => Size(rng.between(4, 9)))
+    trial = zoned_trial(strips(sizes, sizes), references, others)
+    given = allocated(trial, drawn.wishes(edit rng))
+    plots = given.map(zones => zones.map(zone => zone.plot_counts[0]))
+    if plots.sum(zones => zones.sum()) == references[0] {
+      expect plots.all(zones => is_within_one(zones))
+    }
+  }
+}
+
+test "a zone that gets ahead doesn't keep another's share of a short reference" {
+  drawing = strips([30, 30, 30, 30], [30, 30, 30, 30])
+  trial = zoned_trial(drawing, [8, 999], List.filled(16, Size(4)))
+  for zones in allocated(trial, Wishes { ..usual, block_size: 2 }) {
+    expect zones.map(zone => zone.plot_counts[0]) == [1, 1, 1, 1]
+  }
+}

@@ -29,15 +29,29 @@ pub fn ZonePlan.has_reference_seed(self) -> Bool {
   @references.any(variety => @stock.packets_left(variety) > 0)
 }
 
+// Whether it would take all of the reference's seed for the zones that are behind this one to catch
+// up.
+fn ZonePlan.is_owed_elsewhere(self, reference: Size, treatment: Treatment, zone: Size) -> Bool {
+  here = @spread(treatment).shares[zone].plot_counts[reference]
+  var owed = 0
+  for each in @spreads {
+    level = min(here, each.shares.map(share => share.plot_counts[reference]).max() else 0)
+    for share in each.shares {
+      if share.others < share.room_for_others {
+        owed += max(level - share.plot_counts[reference], 0)
+      }
+    }
+  }
+
+  @stock.packets_left(reference) <= owed
+}
+
 // The references that have seed left, beginning with the one whose turn it is in this zone.
 pub fn ZonePlan.references_in_turn(self, treatment: Treatment, zone: Size) -> List<Size> {
+  counts = @spread(treatment).shares[zone].plot_counts
   @references.filter(variety => @stock.packets_left(variety) > 0).sorted_by(variety => {
-    (here, left) =
-      (@spread(treatment).shares[zone].plot_counts[variety], @stock.packets_left(variety))
-
-    // One that's short of seed holds back until the other zones have had as much of it.
-    owed = @spreads.sum(each => each.shares.sum(share => max(here - share.plot_counts[variety], 0)))
-    (here, left <= owed, @stock.plots(variety, treatment), -left)
+    must_wait = @is_owed_elsewhere(variety, treatment, zone)
+    (must_wait, counts[variety], @stock.plots(variety, treatment), -@stock.packets_left(variety))
   })
 }
 
