@@ -8,7 +8,7 @@
 
 import random
 import ./blocks { Site }
-import ./field { Treatment }
+import ./field { Position, Treatment }
 import ./spending { Spender }
 import ./stock { Stock }
 import ./trial { Trial, Wishes }
@@ -32,8 +32,10 @@ pub Shortage is Shown {
   }
 }
 
-// What one treatment sows: a number of plots for each variety in the list.
+// What one treatment or zone sows: a number of plots for each variety in the list.
 pub data Allocation { site: Site, plot_counts: List<Size> }
+
+pub fn Allocation.blocks(self) -> List<List<Position>> { @site.blocks(@plot_counts.sum()) }
 
 type Planner {
   wishes: Wishes,

@@ -123,22 +123,41 @@ fn Search.swap(edit self, a: Slot, b: Slot) {
   for slot in [a, b] { @change_meeting_costs(slot, Flaw.pair_meets_again.cost) }
 }
 
+// Whether the variety could move to the other slot's zone. References stay where they were put.
+fn Search.can_enter_zone(self, from: Slot, to: Slot, zones: [Size]) -> Bool {
+  (mover, zone) = (@groups.variety_in(from), zones[to.block])
+  @kinds[mover] != :reference and @groups.blocks_of[mover].all(block => zones[block] != zone)
+}
+
 // Takes linked blocks, in order from the top of the field, and returns them better balanced and
-// still linked.
+// still linked. If the trial has zones, `zones` gives each block's.
 pub fn improve(
   take groups: Grouping,
   varieties: [Variety],
   other_treatment: Grouping?,
   edit rng: random.Rng,
+  zones: [Size] = [],
 ) -> Grouping {
   slots = groups.slots()
+  slots_by_zone = if zones.is_empty() {
+    Map<Size, List<Slot>>()
+  } else {
+    slots.group_by(slot => zones[slot.block])
+  }
+
   var search = Search(groups, varieties, other_treatment)
   for sweep in 0..tries_per_plot {
     // A swap may make things a little worse at first, to get out of a dead end, but not at the
     // last.
     allowance = Flaw.pair_meets_again.cost * max(tries_per_plot * 3 / 4 - sweep, 0) / tries_per_plot
     for a in slots {
-      b = slots[rng.below(slots.size)]
+      var b = slots[rng.below(slots.size)]
+      if not zones.is_empty()
+          and not (search.can_enter_zone(a, b, zones) and search.can_enter_zone(b, a, zones)) {
+        nearby = slots_by_zone[zones[a.block]]
+        b = nearby[rng.below(nearby.size)]
+      }
+
       if not search.groups.can_swap(a, b) or search.swap_cost(a, b) > allowance { continue }
 
       // Every block still has a chain to one of these two, so only they could have come apart.

@@ -1,12 +1,14 @@
 // Puts the steps together: shares out the seed, fills the blocks, and places them in the field.
 
 import random
-import ./allocation
+import ./allocation { Allocation }
 import ./balance
 import ./field { Field, Position, Treatment }
 import ./grouping { Grouping }
 import ./layout { Layout }
+import ./linking { Sowing }
 import ./trial { Plot, Trial, Wishes }
+import ./zone_allocation
 
 // The way that the planter travels. It starts at the top left, and turns at the end of each pass.
 pub type Direction = rows | columns
@@ -41,6 +43,43 @@ fn sort_for_planting(edit plots: List<Plot>, ground: Field, direction: Direction
   })
 }
 
+data Block { number: Size, zone: Size, positions: List<Position> }
+
+// Numbers one treatment's blocks, zone by zone.
+fn number_blocks(zones: [Allocation]) -> List<Block> {
+  var blocks = List<Block>()
+  for zone, given in zones {
+    for positions in given.blocks() { blocks.push(Block { number: blocks.size, zone, positions }) }
+  }
+
+  blocks
+}
+
+// Returns the varieties in each block. The blocks are linked.
+fn deal(whole: Allocation, edit rng: random.Rng) -> List<List<Size>> {
+  var groups = grouping.deal(whole.blocks().map(block => block.size), whole.plot_counts, edit rng)
+  groups.link()
+  groups.blocks
+}
+
+fn deal_in_zones(trial: Trial, zones: [Allocation], edit rng: random.Rng) -> List<List<Size>> {
+  sowings = zones.map(zone => Sowing {
+    block_sizes: zone.blocks().map(block => block.size),
+    plot_counts: zone.plot_counts,
+  })
+
+  // The zones were filled in order of seed, so varieties with as many plots trade places by lot.
+  var stand_ins = List.filled_by(trial.varieties.size, variety => Size(variety))
+  others = stand_ins.filter(variety => not trial.varieties[variety].is_reference)
+  for _, peers in others.group_by(variety => zones.sum(zone => zone.plot_counts[variety])) {
+    var drawn = copy peers
+    rng.shuffle(edit drawn)
+    for index, variety in peers { stand_ins[variety] = drawn[index] }
+  }
+
+  linking.deal(sowings, edit rng).map(block => block.map(variety => stand_ins[variety]))
+}
+
 // Returns a layout whose plots are in planting order. It reads nothing but its arguments, so the
 // same ones always give the same layout.
 pub fn design(trial: Trial, wishes: Wishes, direction: Direction, random_seed: Int) -> Layout
@@ -48,19 +87,30 @@ pub fn design(trial: Trial, wishes: Wishes, direction: Direction, random_seed: I
   claim if succeeds { result.trial == trial }
 
   var rng = random.new(random_seed), plots = List<Plot>(), previous: Grouping? = none
-  allocations = allocation.allocate(trial, wishes, edit rng)
-  for treatment in Treatment.all {
-    counts = allocations[Int(treatment)].plot_counts
-    blocks = allocations[Int(treatment)].site.blocks(counts.sum())
-    var groups = grouping.deal(blocks.map(block => block.size), counts, edit rng)
-    groups.link()
-    groups = balance.improve(groups, trial.varieties, previous, edit rng)
+  allocations = match trial.zones {
+    some(zones) => zone_allocation.allocate(trial, zones, wishes, edit rng)
+    none => allocation.allocate(trial, wishes, edit rng).map(whole => List.filled(1, whole))
+  }
 
-    for block, positions in blocks {
-      var members = copy groups.blocks[block]
+  for treatment in Treatment.all {
+    parts = allocations[Int(treatment)]
+    dealt = if trial.zones is none {
+      deal(parts[0], edit rng)
+    } else {
+      deal_in_zones(trial, parts, edit rng)
+    }
+
+    // The search takes the blocks from the top of the field, whatever their zones.
+    blocks = number_blocks(parts).sorted_by(block => block.positions[0].row)
+    var groups = Grouping.of(blocks.map(block => dealt[block.number]), trial.varieties.size)
+    zones = if trial.zones is none { List<Size>() } else { blocks.map(block => block.zone) }
+    groups = balance.improve(groups, trial.varieties, previous, edit rng, zones)
+
+    for index, block in blocks {
+      var members = copy groups.blocks[index]
       rng.shuffle(edit members)
-      for index, at in positions {
-        plots.push(Plot { at, treatment, block, variety: members[index] })
+      for place, at in block.positions {
+        plots.push(Plot { at, treatment, block: block.number, variety: members[place] })
       }
     }
 

@@ -241,3 +241,60 @@ test "rough ground takes its last variety and its last packet, and refuses one p
 
   check_outcome(trial_of(drawing, [], seeds), wishes, seed)
 }
+
+// `design` panics if it breaks one of a Layout's rules, so this tests those as well.
+test "in rough zones, blocks are small and numbered by zone, and each zone sows what it was given" (
+  seed: Int,
+) {
+  var rng = random.new(seed)
+  for _ in 0..4 {
+    trial = drawn.zoned_trial(edit rng)
+    wishes = drawn.wishes(edit rng)
+    made = design(trial, wishes, :rows, seed) catch refusal {
+      expect refusal
+        == (shortage(trial, wishes, ground_model.strip_lengths) else allocation.Shortage.zones)
+      continue
+    }
+
+    expect made.plots.map(plot => plot.at) == walk_the_field(made, :rows)
+    var replay = random.new(seed)
+    given =
+      zone_allocation.allocate(trial, trial.zones else panic("it has zones"), wishes, edit replay)
+    for treatment in Treatment.all {
+      sown = made.plots.filter(plot => plot.treatment == treatment).sorted_by(plot => plot.block)
+      expect sown.chunks_by(plot => plot.block).all(block => 2 <= block.size <= wishes.block_size)
+      expect sown.filter_map(plot => trial.zone_at(plot.at)).is_sorted()
+      counts = sown.chunks_by(plot => trial.zone_at(plot.at)).map(zone => {
+        List.filled_by(
+          trial.varieties.size,
+          variety => Size(zone.count(plot => plot.variety == variety)),
+        )
+      })
+
+      // Only references have to stay in the zones that they were given.
+      planned = given[Int(treatment)].map(zone => zone.plot_counts).filter(zone => zone.sum() > 0)
+      expect counts.map(zone => zone.sum()) == planned.map(zone => zone.sum())
+      for index, variety in trial.varieties {
+        (has, had) = (counts.map(zone => zone[index]), planned.map(zone => zone[index]))
+        expect has.sum() == had.sum() and (has == had or not variety.is_reference)
+      }
+    }
+  }
+}
+
+test "the random seed chooses which zone lacks a variety, whatever its seed" {
+  trial = examples.zoned_trial("AAABBBCCC.PPPP", [9], [9, 8, 7])
+  var absences = Map<(Size, Char), Int>()
+  for random_seed in 0..150 {
+    plots = design(trial, usual_wishes, :rows, random_seed).plots
+    for variety in [Size(1), 2, 3] {
+      for zone in "ABC".chars {
+        if not plots.any(plot => plot.variety == variety and trial.zone_at(plot.at) == zone) {
+          absences.increment((variety, zone))
+        }
+      }
+    }
+  }
+
+  expect absences.size == 9 and absences.values().all(count => 30 <= count <= 70)
+}

@@ -127,7 +127,7 @@ fn try_each_tactic(empty: ZonePlan, thrifty: Int) -> ZonePlan? {
   leaders: List<Treatment?> = [none, :watered, :dry]
   for saves_references in [false, true] {
     for leader in leaders {
-      if place_all(empty, Tactic { leader, saves_references }, thrifty) is some(plan) {
+      if place_all(copy empty, Tactic { leader, saves_references }, thrifty) is some(plan) {
         return plan
       }
     }

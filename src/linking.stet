@@ -97,7 +97,7 @@ pub fn deal(zones: [Sowing], edit rng: random.Rng) -> List<List<Size>> {
   var blocks = List<List<Size>>()
   for zone, sowing in zones {
     later = tree.filter(tie => tie.zone > zone).group_by(tie => tie.zone)
-    fixed = blocks + later.map((_, ties) => ties.map(tie => tie.variety))
+    fixed = (copy blocks) + later.map((_, ties) => ties.map(tie => tie.variety))
     own = grouping.deal(sowing.block_sizes, sowing.plot_counts, edit rng)
     var groups = Grouping.of(fixed + own.blocks, sowing.plot_counts.size)
     groups.link(fixed: fixed.size)
