@@ -3,9 +3,14 @@
 
 import ./field { Position, Treatment }
 import ./trial { Plot, Trial }
+import ./zones { Zone }
 
 pub type Layout { pub readonly trial: Trial, pub readonly plots: List<Plot> }
   claim keeps_every_rule(@trial, @plots)
+
+pub fn Layout.plots_in(self, zone: Zone) -> List<Plot> {
+  @plots.filter(plot => @trial.zone_at(plot.at) == zone.letter)
+}
 
 spec fn keeps_every_rule(trial: Trial, plots: [Plot]) -> Bool {
   names_real_varieties(trial, plots)

@@ -1,17 +1,19 @@
 // drought-layout FIELD VARIETIES --seeds-per-plot N --random-seed N
 //
-// Reads the two files, designs a layout and prints it. Only this module does any input or output.
+// Reads the files, designs a layout and prints it. Only this module does any input or output.
 
 import cli
 import io
 import ./design { Direction }
-import ./field { Buffer }
+import ./field { Buffer, Field }
 import ./field_map
 import ./labels
 import ./layout { Layout }
 import ./report
 import ./trial { BlockSize, Positive, Trial, Wishes }
 import ./varieties
+import ./zone_report
+import ./zones { Zones }
 
 // Randomizes plant varieties into watered and dry field blocks.
 data Options {
@@ -19,18 +21,23 @@ data Options {
   varieties: cli.File,  // a CSV file with the columns variety, seeds and reference
   seeds_per_plot: Positive,  // how many seeds go in each packet
   random_seed: Int,  // any whole number. The same one gives the same layout
+  zones: cli.File?,  // a drawing with a letter for each irrigation zone, to make each a replicate
   block_size: BlockSize = 8,  // the most plots in a block
   replicates: Positive = 2,  // plots of each variety per treatment, as seed and ground allow
   references_per_block: Positive = 1,  // reference plots in each block, as seed and ground allow
   buffer: Buffer = 1,  // rows left out on each side of the line between watered and dry ground
   plant_along: Direction = :rows,  // the way that the planter travels
   print: Part = :everything,  // what to print. csv has the labels as rows for a spreadsheet
-}
+} where print != :zones or zones is not none, "--print zones needs --zones"
 
-type Part = everything | map | labels | report | csv
+type Part = everything | map | labels | report | csv | zones
 
 Options is cli.Cli {
-  field as "FIELD", varieties as "VARIETIES", plant_along as "--plant-along", print as "--print"
+  field as "FIELD",
+  varieties as "VARIETIES",
+  zones as "--zones FILE",
+  plant_along as "--plant-along",
+  print as "--print"
 }
 
 fn Options.wishes(self) -> Wishes {
@@ -57,15 +64,23 @@ fn read_text(file: cli.File) -> Text {
   io.read_text(file.path()) catch e { fail bad_file(file, "{e.reason}") }
 }
 
+fn read_zones(file: cli.File, ground: Field) -> Zones {
+  drawing = read_text(file)
+  zones.parse(drawing, ground) catch e { fail bad_file(file, "{e}") }
+}
+
 fn read_trial(options: Options) -> Trial {
   drawing = read_text(options.field)
   list = read_text(options.varieties)
-  Trial {
+  var trial = Trial {
     field: field.parse(drawing) catch e { fail bad_file(options.field, "{e}") },
     buffer: options.buffer,
     varieties: varieties.parse(list) catch e { fail bad_file(options.varieties, "{e}") },
     seeds_per_plot: options.seeds_per_plot,
   }
+
+  if options.zones is some(file) { trial.zones = read_zones(file, trial.field) }
+  trial
 }
 
 fn warn_of_varieties_left_out(trial: Trial) {
@@ -84,6 +99,7 @@ fn printout(layout: Layout, options: Options, part: Part) -> Text {
     :labels => labels.sheet(layout)
     :report => report.write(layout, options.wishes(), options.random_seed)
     :csv => labels.spreadsheet(layout)
+    :zones => zone_report.spreadsheet(layout)
   }
 }
 

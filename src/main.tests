@@ -156,3 +156,132 @@ test "the map, the labels and the report agree on every packet" (random_seed: In
     }
   })
 }
+
+// Slashes separate the drawings' rows. The list has a reference if `reference_seeds` isn't 0.
+fn print_zones(
+  ground: Str,
+  letters: Str,
+  reference_seeds: Int,
+  seeds: [Int],
+  options: Str = "",
+) -> CommandResult {
+  var rows = "variety,seeds,reference\n"
+  if reference_seeds > 0 { rows.add("Sahel,{reference_seeds},yes\n") }
+  for index, count in seeds { rows.add("PI-{index + 1},{count},\n") }
+  write_file("list.csv", rows)
+  write_file("field.txt", ground.replace("/", "\n"))
+  write_file("zones.txt", letters.replace("/", "\n"))
+  run_command(
+    "field.txt list.csv --seeds-per-plot 10 --random-seed 7 --zones zones.txt --print zones {options}"
+  )
+}
+
+fn zone_table(rows: Str) -> CommandResult {
+  CommandResult {
+    stdout: "zone,treatment,references,others,missing,spare {rows} ".replace(" ", "\n"),
+  }
+}
+
+test "each zone has every variety, if there's seed and ground" with scenarios {
+  with_tool(() => {
+    run = print_zones(
+      "WWWW.DDDD.WWWW.DDDD/WWWW.DDDD.WWWW.DDDD",
+      "AAAA.BBBB.CCCC.DDDD/AAAA.BBBB.CCCC.DDDD",
+      500,
+      [40, 40, 40, 40, 40, 40],
+      "--block-size 4",
+    )
+    expect run == zone_table("A,watered,2,6,0,0 B,dry,2,6,0,0 C,watered,2,6,0,0 D,dry,2,6,0,0")
+  })
+}
+
+test "earlier letters take the odd plots, wherever they lie" with scenarios {
+  with_tool(() => {
+    run = print_zones(
+      "WWWWW/WWWWW/WWWWW/DDDDD/DDDDD/DDDDD",
+      "# two valves on each side/B B B B B/A A A A A/A A A A A//P P P P P/P P P P P/Q Q Q Q Q",
+      500,
+      [40, 40, 20, 20, 29],
+    )
+    expect run == zone_table("A,watered,1,4,1,0 B,watered,1,3,2,1 P,dry,1,4,1,0 Q,dry,1,3,2,1")
+  })
+}
+
+test "the zones limit the replicates, and the rest stays spare" with scenarios {
+  with_tool(() => {
+    run = print_zones(
+      "WWWWWW/WWWWWW/....../DDDDDD/DDDDDD",
+      "AAAAAA/BBBBBB/....../CCCCCC/CCCCCC",
+      0,
+      [100, 100, 100, 100],
+      "--replicates 3",
+    )
+    expect run == zone_table("A,watered,0,4,0,2 B,watered,0,4,0,2 C,dry,0,4,0,8")
+  })
+}
+
+test "no replicate is dropped to even the zones" with scenarios {
+  with_tool(() => {
+    run = print_zones(
+      "WWWWWWWW/WWwW..../......../DDDd..../DDDDDDDD",
+      "AAAAAAAA/BB.B..../ZZZZZZZZ/CCCA..../DDDDDDDD",
+      500,
+      [40, 40, 40, 40, 40, 19],
+    )
+    expect run == CommandResult {
+      ..zone_table("A,watered,1,5,0,2 B,watered,1,2,3,0 C,dry,1,2,3,0 D,dry,1,5,0,2"),
+      stderr: "drought-layout: left out PI-6, which has too little seed for two plots\n",
+    }
+  })
+}
+
+test "a link may be in another zone" with scenarios {
+  with_tool(() => {
+    run = print_zones(
+      "WWWW/WWWW/..../DDDD/DDDD",
+      "AAAA/BBBB/..../CCCC/DDDD",
+      0,
+      [40, 40, 40, 40, 40],
+      "--block-size 3 --replicates 1",
+    )
+    expect run == zone_table("A,watered,0,3,2,1 B,watered,0,3,2,1 C,dry,0,3,2,1 D,dry,0,3,2,1")
+  })
+}
+
+test "a trial that fits only without its zones exits with 1, and blames them" with scenarios {
+  with_tool(() => {
+    run = print_zones(
+      "WWWW/WWWW/..../DDDD/DDDD",
+      "AAAA/BBBB/..../CCCC/CCCC",
+      0,
+      [40, 40, 40, 40, 40],
+      "--block-size 3",
+    )
+    expect run.exit_code == 1 and run.stdout == "" and run.stderr.contains("in a zone")
+  })
+}
+
+test "a bad drawing of the zones exits with 2, and is named" with scenarios {
+  with_tool(() => {
+    for (letters, problem) in [
+      ("AAAA/BBBB/..../CCCC/DDDA", "zone A has both watered and dry plots"),
+      ("# valves/AAAA/BB.B/..../CCCC/DDDD", "the plot at row 2, column 3 needs a zone's letter"),
+      ("AAAA/BBbB/..../CCCC/DDDD", "line 2: expected a capital from A to Z or a dot, but found b"),
+      ("AAAA/BBB/..../CCCC/DDDD", "line 2: this row is 3 wide, but the field is 4 wide"),
+      ("AAAA/BBBB/CCCC/DDDD", "the number of rows is 4, but the field has 5"),
+      ("AAAA\rBBBB", "line 1: a line has to end in LF or CRLF, and not in CR alone"),
+    ] {
+      run = print_zones("WWWW/WWWW/..../DDDD/DDDD", letters, 0, [40, 40, 40, 40])
+      expect run == refusal(2, "zones.txt: {problem}")
+    }
+
+    expect run_command("{usual} --zones lost.txt") == refusal(2, "lost.txt: no such file or folder")
+  })
+}
+
+test "the zones can't be printed unless they're given" with scenarios {
+  with_tool(() => {
+    run = run_command("{usual} --print zones")
+    expect run.exit_code == 2 and run.stdout == "" and run.stderr.contains("needs --zones")
+  })
+}

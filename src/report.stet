@@ -3,7 +3,7 @@
 
 import unicode { Align }
 import ./efficiency
-import ./field { Position, Treatment }
+import ./field { Treatment }
 import ./grouping { Grouping }
 import ./layout { Layout }
 import ./naming
@@ -41,26 +41,15 @@ fn Comparison.add_tally(edit self, label: fn(Int) -> Text, values: fn(Grouping) 
   }
 }
 
-fn count_positions(trial: Trial, is_counted: fn(Position) -> Bool) -> Int {
-  var count = 0
-  for row in 0..trial.field.rows.size {
-    for column in 0..trial.field.width {
-      if is_counted(Position { row, column }) { count += 1 }
-    }
-  }
-
-  count
-}
-
 fn add_ground(edit figures: Comparison, trial: Trial) {
   figures.add("Plots sown", (_, groups) => "{groups.slots().size}")
   figures.add("Spare plots", (treatment, groups) => {
-    room = count_positions(trial, at => trial.field.trial_treatment(at, trial.buffer) == treatment)
+    room = trial.count_positions(at => trial.field.trial_treatment(at, trial.buffer) == treatment)
     "{room - groups.slots().size}"
   })
 
   figures.add("Buffer plots", (treatment, _) => {
-    buffers = count_positions(trial, at => {
+    buffers = trial.count_positions(at => {
       trial.field.ground(at) == :usable(treatment)
         and trial.field.trial_treatment(at, trial.buffer) is none
     })

@@ -1,5 +1,6 @@
 import ./drawn
 import ./examples { small_layout, trial_of }
+import ./field { Position }
 import ./trial { Plot }
 
 test "the report counts what the layout has" {

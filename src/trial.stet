@@ -2,7 +2,7 @@
 
 import ./field { Buffer, Field, Position, Treatment }
 import ./varieties { Variety }
-import ./zones { Zones }
+import ./zones { Zone, Zones }
 
 pub type Positive = Int where 1 <= it <= 1 << 56
 pub type BlockSize = Int where 2 <= it <= 1 << 56
@@ -20,6 +20,22 @@ pub data Trial {
 pub data Plot { at: Position, treatment: Treatment, block: Size, variety: Size }
 
 pub fn Trial.zone_at(self, at: Position) -> Char? { (try @zones).letter_at(at) }
+
+// In letter order. There are none unless the student drew them.
+pub fn Trial.all_zones(self) -> List<Zone> {
+  if @zones is some(drawn) { drawn.all } else { [] }
+}
+
+pub fn Trial.count_positions(self, is_counted: fn(Position) -> Bool) -> Int {
+  var count = 0
+  for row in 0..@field.rows.size {
+    for column in 0..@field.width {
+      if is_counted(Position { row, column }) { count += 1 }
+    }
+  }
+
+  count
+}
 
 // How many plots the variety's seed can sow. Each plot takes one packet.
 pub fn Trial.packets(self, variety: Size) -> Size {
