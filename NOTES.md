@@ -75,3 +75,5 @@ With `--zones`:
 - Where a variety can't be in every zone, the random seed chooses which.
 - References take turns within each zone, and one that's short of seed is shared among the zones.
 - A trial that wouldn't fit without zones either is refused with the message that it would get then.
+- The search keeps a variety's two plots out of the same quarter of its treatment's length, and not
+  the same half. Halves would split zones that lie side by side into two trials, barely linked.

@@ -41,7 +41,12 @@ fn add_meetings(edit costs: List<List<Int>>, groups: Grouping, flaw: Flaw) {
   }
 }
 
-fn Search.new(take groups: Grouping, varieties: [Variety], other_treatment: Grouping?) -> Search {
+fn Search.new(
+  take groups: Grouping,
+  varieties: [Variety],
+  other_treatment: Grouping?,
+  bands_per_plot: Int = 1,
+) -> Search {
   var kinds = List<Kind>(), most_replicates = 2
   for index, variety in varieties {
     plots = groups.blocks_of[index].size
@@ -59,7 +64,7 @@ fn Search.new(take groups: Grouping, varieties: [Variety], other_treatment: Grou
 
   // With more bands than plots, a variety could use only those at one end.
   bands = groups.blocks_of.map(blocks => {
-    band_count = min(blocks.size, most_replicates)
+    band_count = min(blocks.size, most_replicates) * bands_per_plot
     List.filled_by(groups.blocks.size, block => block * band_count / groups.blocks.size)
   })
 
@@ -145,7 +150,10 @@ pub fn improve(
     slots.group_by(slot => zones[slot.block])
   }
 
-  var search = Search(groups, varieties, other_treatment)
+  // In two zones side by side, opposite ends would tie the top of each only to the bottom of the
+  // other, and so split the trial in two. Narrower bands keep the plots apart without that.
+  bands_per_plot = if zones.is_empty() { 1 } else { 2 }
+  var search = Search(groups, varieties, other_treatment, bands_per_plot)
   for sweep in 0..tries_per_plot {
     // A swap may make things a little worse at first, to get out of a dead end, but not at the
     // last.

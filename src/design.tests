@@ -1,6 +1,8 @@
 import ./drawn
+import ./efficiency
 import ./examples { one_of, open_field, trial_of }
 import ./ground_model
+import ./varieties
 
 const usual_wishes = Wishes { block_size: 4, replicates: 2, references_per_block: 1 }
 
@@ -297,4 +299,23 @@ test "the random seed chooses which zone lacks a variety, whatever its seed" {
   }
 
   expect absences.size == 9 and absences.values().all(count => 30 <= count <= 70)
+}
+
+const example_list: [u8] = embed "../example/varieties.csv"
+
+test "on four strips, the example's second plots are all sown, and its efficiency is kept" {
+  drawing = ["A", "P", "C", "Q"].map(letter => letter.repeat(8)).join(each("", ".")) + "/"
+  trial = Trial {
+    ..examples.zoned_trial(drawing.repeat(32), [], []),
+    varieties: varieties.parse(example_list.utf8_lossy()),
+    seeds_per_plot: 20,
+  }
+
+  plots = design(trial, Wishes { ..usual_wishes, block_size: 8 }, :rows, each(1, 7, 2027)).plots
+  others = plots.filter(plot => not trial.varieties[plot.variety].is_reference)
+  expect others.size - Set.of(others.map(plot => (plot.treatment, plot.variety))).size == 289
+  for _, sown in plots.group_by(plot => plot.treatment) {
+    blocks = sown.group_by(plot => plot.block).map((_, block) => block.map(plot => plot.variety))
+    expect efficiency.factor(Grouping.of(blocks, trial.varieties.size)) >= 0.77
+  }
 }

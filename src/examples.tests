@@ -33,7 +33,7 @@ pub fn trial_of(drawing: Str, reference_seeds: [Size], other_seeds: [Size]) -> T
 // The drawing is of the zones. Those from A to M are watered, and the rest are dry.
 pub fn zoned_trial(drawing: Str, reference_seeds: [Size], other_seeds: [Size]) -> Trial {
   marks = drawing.char_list()
-    .map(mark => if mark == '.' { mark } else if mark <= 'M' { 'W' } else { 'D' })
+    .map(mark => if mark is '.' | '/' { mark } else if mark <= 'M' { 'W' } else { 'D' })
   trial = trial_of(Text.from_chars(marks), reference_seeds, other_seeds)
   Trial { ..trial, zones: zones.parse(drawing.replace("/", "\n"), trial.field) }
 }
