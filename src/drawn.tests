@@ -85,10 +85,10 @@ pub fn wishes(edit rng: random.Rng) -> Wishes {
 }
 
 // Draws trials until one can be laid out.
-pub fn any_layout(seed: Int) -> Layout {
+pub fn any_layout(seed: Int, has_zones: Bool = false) -> Layout {
   var rng = random.new(seed)
   loop {
-    trial = rough_trial(edit rng)
+    trial = if has_zones { zoned_trial(edit rng) } else { rough_trial(edit rng) }
     direction = Direction.all[rng.below(2)]
     return design.design(trial, wishes(edit rng), direction, seed) catch allocation.Shortage(_) {
       continue

@@ -97,6 +97,24 @@ fn key(trial: Trial) -> Text {
   unicode.format_table(entries.chunks(key_columns).map(row => row.flat_map(entry => entry)), [])
 }
 
+// Says which blocks are in each zone. It's empty if the trial has no zones.
+fn zone_key(layout: Layout) -> Text {
+  var text = ""
+  for zone in layout.trial.all_zones() {
+    blocks = Set.of(layout.plots_in(zone).map(plot => plot.block)).keys().sorted()
+    names = blocks.map(block => naming.block_name(zone.treatment, block))
+    range = match names.size {
+      0 => "no blocks"
+      1 => "block {names[0]}"
+      else => "blocks {names[0]} to {names[names.size - 1]}"
+    }
+
+    text.add("zone {zone.letter}, {zone.treatment.name}: {range}\n")
+  }
+
+  if text.is_empty() { text } else { text + "\n" }
+}
+
 pub fn draw(layout: Layout) -> Text {
-  "FIELD MAP, layout {naming.layout_code(layout)}\n\n{grid(layout)}\n{legend}\n\n{key(layout.trial)}"
+  "FIELD MAP, layout {naming.layout_code(layout)}\n\n{grid(layout)}\n{legend}\n\n{zone_key(layout)}{key(layout.trial)}"
 }

@@ -12,15 +12,19 @@ const headings: List<Text> = [
   "layout",
 ]
 
+// Where the zone goes, if the trial has zones.
+const zone_column = 4
+
 fn label_lines(layout: Layout, index: Size, code: Str) -> List<Text> {
   plot = layout.plots[index]
   seeds = layout.trial.seeds_per_plot.with_noun("seed", "seeds")
+  zone = if layout.trial.zone_at(plot.at) is some(letter) { "zone {letter}, " } else { "" }
   [
     "Packet {index + 1} of {layout.plots.size}",
     layout.trial.varieties[plot.variety].name,
     "variety {naming.variety_number(layout.trial, plot.variety)}, {seeds}",
     "row {plot.at.row + 1}, column {plot.at.column + 1}",
-    "{plot.treatment.name.upper_ascii()}, block {naming.block_name(plot.treatment, plot.block)}",
+    "{plot.treatment.name.upper_ascii()}, {zone}block {naming.block_name(plot.treatment, plot.block)}",
     "layout {code}",
   ]
 }
@@ -59,10 +63,12 @@ pub fn sheet(layout: Layout) -> Text {
 pub fn spreadsheet(layout: Layout) -> Text {
   code = naming.layout_code(layout)
   var writer = csv.Writer.for_people(',', line_ending: :lf)
-  writer.write_row(headings)
+  var titles = copy headings
+  if layout.trial.zones is not none { titles.insert(zone_column, "zone") }
+  writer.write_row(titles)
   for index, plot in layout.plots {
     variety = layout.trial.varieties[plot.variety]
-    writer.write_row([
+    var cells: List<Text> = [
       "{index + 1}",
       "{plot.at.row + 1}",
       "{plot.at.column + 1}",
@@ -73,7 +79,9 @@ pub fn spreadsheet(layout: Layout) -> Text {
       if variety.is_reference { "yes" } else { "no" },
       "{layout.trial.seeds_per_plot}",
       code,
-    ])
+    ]
+    if layout.trial.zone_at(plot.at) is some(zone) { cells.insert(zone_column, "{zone}") }
+    writer.write_row(cells)
   }
 
   // Excel garbles other letters without a byte-order mark, but a script may trip over one.

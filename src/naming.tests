@@ -1,4 +1,5 @@
 import ./examples { small_layout }
+import ./zones
 
 test "the code changes if varieties change places or names" {
   original = small_layout()
@@ -14,4 +15,14 @@ test "the code changes with the size of the packets" {
   var doubled = Trial { ..original.trial, seeds_per_plot: 2 }
   for edit variety in doubled.varieties { variety.seeds *= 2 }
   expect layout_code(layout.accept(doubled, original.plots)) != layout_code(original)
+}
+
+test "the code changes with a packet's zone, but not with the zone of unsown ground" {
+  original = small_layout()
+  codes = ["AA.AA/AAAA./AAAAA", "BB.BB/BBBB./BBBBB", "AA.AA/AAAA./CCCCC"].map(watered => {
+    drawn = zones.parse("{watered}/PPPPP/PPPPP".replace("/", "\n"), original.trial.field)
+    layout_code(layout.accept(Trial { ..original.trial, zones: drawn }, original.plots))
+  })
+
+  expect codes[0] != layout_code(original) and codes[0] != codes[1] and codes[0] == codes[2]
 }

@@ -12,6 +12,7 @@ import ./layout { Layout }
 import ./naming
 import ./report
 import ./trial { Plot, Wishes }
+import ./zone_report
 
 const wishes = Wishes { block_size: 4, replicates: 2, references_per_block: 1 }
 
@@ -39,6 +40,37 @@ fn expected_on_map(made: Layout, at: Position) -> (Text, Text) {
 
 fn word_at(line: Str, start: Size) -> Text { line.pad_end(start)[start..].cut(' ').0 }
 
+// The letters of the zones that these plots are in, in order.
+fn letters_of(made: Layout, is_wanted: fn(Plot) -> Bool) -> Text {
+  letters = "ABCDEFGHIJKLMNOPQRSTUVWXYZ".char_list().filter(letter => {
+    made.plots.any(plot => is_wanted(plot) and made.trial.zone_at(plot.at) == letter)
+  })
+
+  Text.from_chars(letters)
+}
+
+// Each zone's blocks follow on from those of the treatment's earlier zones.
+fn expected_zone_key(made: Layout) -> List<Text> {
+  var lines = List<Text>(), numbered = [0, 0]
+  for zone in made.trial.all_zones() {
+    own = made.plots.filter(plot => made.trial.zone_at(plot.at) == zone.letter)
+    (initial, first) = (zone.treatment.name[..1].upper_ascii(), numbered[Int(zone.treatment)] + 1)
+    last = first + Set.of(own.map(plot => plot.block)).size - 1
+    blocks = if last < first {
+      "no blocks"
+    } else if last == first {
+      "block {initial}{first}"
+    } else {
+      "blocks {initial}{first} to {initial}{last}"
+    }
+
+    lines.push("zone {zone.letter}, {zone.treatment.name}: {blocks}")
+    numbered[Int(zone.treatment)] = last
+  }
+
+  lines
+}
+
 fn check_map(made: Layout, code: Str) {
   (lines, ground) = (field_map.draw(made).lines().map(line => "{line} "), made.trial.field)
   expect lines[0] == "FIELD MAP, layout {code} "
@@ -57,7 +89,8 @@ fn check_map(made: Layout, code: Str) {
 
   sown = Set.of(made.plots.map(plot => plot.variety)).keys().sorted()
   key = sown.map(variety => "{number_of(made, variety)} {made.trial.varieties[variety].name}")
-  expect single_spaced(lines[8 + 2 * ground.rows.size..].join("")) == key.join(" ")
+  expect single_spaced(lines[8 + 2 * ground.rows.size..].join(""))
+    == (expected_zone_key(made) + key).join(" ")
 }
 
 // Returns each label's lines, in reading order.
@@ -87,18 +120,23 @@ fn check_labels(made: Layout, code: Str) {
   for index, plot in made.plots {
     (variety, seeds) = (made.trial.varieties[plot.variety], made.trial.seeds_per_plot)
     (packet, row, column) = (index + 1, plot.at.row + 1, plot.at.column + 1)
+    (on_label, in_row) = match made.trial.zone_at(plot.at) {
+      some(letter) => ("zone {letter}, ", "{letter}|")
+      none => ("", "")
+    }
+
     expect cut[index].join("\n") == """
       Packet {packet} of {made.plots.size}
       {variety.name}
       variety {number_of(made, plot.variety)}, {seeds.with_noun("seed", "seeds")}
       row {row}, column {column}
-      {plot.treatment.name.upper_ascii()}, block {block_of(plot)}
+      {plot.treatment.name.upper_ascii()}, {on_label}block {block_of(plot)}
       layout {code}
       """
 
     reference = if variety.is_reference { "yes" } else { "no" }
     expect rows[packet].join("|")
-      == "{packet}|{row}|{column}|{plot.treatment.name}|{block_of(plot)}|{plot.variety + 1}|"
+      == "{packet}|{row}|{column}|{plot.treatment.name}|{in_row}{block_of(plot)}|{plot.variety + 1}|"
         + "{variety.name}|{reference}|{seeds}|{code}"
   }
 }
@@ -115,9 +153,17 @@ fn check_seed_table(made: Layout, code: Str) {
     dry = made.plots.count(plot => plot.variety == index and plot.treatment == :dry)
     sown = (watered + dry) * made.trial.seeds_per_plot
     remark = if sown == 0 { " left out: too little seed for two plots" } else { "" }
+    zones = if made.trial.zones is none {
+      ""
+    } else if sown == 0 {
+      " -"
+    } else {
+      " " + letters_of(made, plot => plot.variety == index)
+    }
+
     expect single_spaced(line)
       == "{number_of(made, index)} {variety.name} {watered} {dry} "
-        + "{variety.seeds} {sown} {variety.seeds - sown}{remark}"
+        + "{variety.seeds} {sown} {variety.seeds - sown}{zones}{remark}"
   }
 }
 
@@ -130,6 +176,40 @@ fn check_printouts(made: Layout) {
 
 test "the printouts of a drawn trial all show its layout" (seed: Int) {
   check_printouts(drawn.any_layout(seed))
+}
+
+// Counts what the map shows over each zone's ground.
+fn check_zone_figures(made: Layout) {
+  others = Set.of(made.plots.map(plot => number_of(made, plot.variety)))
+    .filter(number => not number.has('*'))
+  var expected = "zone,treatment,references,others,missing,spare\n"
+  for zone in made.trial.all_zones() {
+    var marks = List<Text>()
+    for row in 0..made.trial.field.rows.size {
+      for column in 0..made.trial.field.width {
+        at = Position { row, column }
+        if made.trial.zone_at(at) == zone.letter { marks.push(expected_on_map(made, at).1) }
+      }
+    }
+
+    expected.add("{zone.letter},{zone.treatment.name},{marks.count(mark => mark.has('*'))},")
+    expected.add(
+      "{marks.count(mark => others.has(mark))},{others.count(number => not marks.has(number))},"
+    )
+    expected.add("{marks.count(mark => mark == "o")}\n")
+  }
+
+  expect zone_report.spreadsheet(made) == expected
+  expect single_spaced(report.write(made, wishes, 1))
+    .contains(single_spaced(expected.replace(",", " ")) + " ")
+}
+
+test "the printouts of a drawn trial with zones all show its layout and its zones" (seed: Int) {
+  made = drawn.any_layout(seed, has_zones: true)
+  check_printouts(made)
+  check_zone_figures(made)
+  expect labels.spreadsheet(made).lines()[0]
+    == "packet,row,column,treatment,zone,block,number,variety,reference,seeds,layout"
 }
 
 test "with 200 varieties, numbers of three digits keep their places" {

@@ -8,6 +8,7 @@ import ./grouping { Grouping }
 import ./layout { Layout }
 import ./naming
 import ./trial { Trial, Wishes }
+import ./zone_report
 
 fn grouping_of(layout: Layout, treatment: Treatment) -> Grouping {
   var blocks = List<List<Size>>()
@@ -96,8 +97,24 @@ fn add_varieties(edit figures: Comparison, trial: Trial) {
   )
 }
 
-fn seed_table(trial: Trial, watered: Grouping, dry: Grouping) -> Text {
+// It's empty if the trial has no zones.
+fn zone_table(layout: Layout) -> Text {
+  if layout.trial.zones is none { return "" }
+  aligns = [Align.left, :left, :right, :right, :right, :right]
+  "Plots in each zone, and the varieties that it lacks\n{unicode.format_table(zone_report.rows(layout), aligns)}\n"
+}
+
+// The letters of the variety's zones, such as ABD, or a dash if it's left out.
+fn zones_of(layout: Layout, variety: Size) -> Text {
+  own = layout.plots.filter(plot => plot.variety == variety)
+  letters = Set.of(own.filter_map(plot => layout.trial.zone_at(plot.at))).keys().sorted()
+  if letters.is_empty() { "-" } else { Text.from_chars(letters) }
+}
+
+fn seed_table(layout: Layout, watered: Grouping, dry: Grouping) -> Text {
+  trial = layout.trial
   var rows: List<List<Text>> = [["no.", "variety", "watered", "dry", "seeds", "sown", "left"]]
+  if trial.zones is not none { rows[0].push("zones") }
   for index, variety in trial.varieties {
     (watered_plots, dry_plots) = (watered.blocks_of[index].size, dry.blocks_of[index].size)
     sown = (watered_plots + dry_plots) * trial.seeds_per_plot
@@ -106,6 +123,7 @@ fn seed_table(trial: Trial, watered: Grouping, dry: Grouping) -> Text {
       row.push("{figure}")
     }
 
+    if trial.zones is not none { row.push(zones_of(layout, index)) }
     if not trial.includes(index) { row.push("left out: too little seed for two plots") }
     rows.push(row)
   }
@@ -134,7 +152,7 @@ pub fn write(layout: Layout, wishes: Wishes, random_seed: Int) -> Text {
     {unicode.format_table(figures.rows, [Align.left, :right, :right])}
     Pairs sharing a block under both treatments: {repeated}
 
-    Plots and seed of each variety
-    {seed_table(trial, watered, dry)}
+    {zone_table(layout)}Plots and seed of each variety
+    {seed_table(layout, watered, dry)}
     """
 }
