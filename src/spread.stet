@@ -98,6 +98,10 @@ pub fn Spread.limit_plots(edit self, zone: Size, limit: Int) {
   @shares[zone].plot_limit = limit
 }
 
+pub fn Spread.lift_limits(edit self) {
+  for edit share in @shares { share.plot_limit = share.site.capacity() }
+}
+
 fn Spread.count(edit self, variety: Size, zone: Size, change: Int) {
   edit share = @shares[zone]
   share.plot_counts[variety] += change

@@ -65,6 +65,8 @@ Planner is Spender {
       var attempt = copy self
       while attempt.add_reference(treatment, zone, coming: 1) {}
 
+      share = attempt.plan.spread(treatment).shares[zone]
+      if share.is_full() and share.lacks_reference(coming: 0) { continue }
       if attempt.plan.stock.plots(variety, treatment) >= round
           or attempt.try_add(treatment, variety, zone) {
         @plan = take attempt.plan
@@ -101,8 +103,7 @@ fn Planner.try_move(edit self, treatment: Treatment, move: Move) -> Bool {
   true
 }
 
-// Moves a plot, and a reference with it or in exchange for it, if neither zone is then short of
-// one.
+// Moves a plot, and a reference with it or in exchange for it.
 fn Planner.try_both_moves(edit self, treatment: Treatment, move: Move, its_move: Move) -> Bool {
   counts = @plan.spread(treatment).shares[its_move.from].plot_counts
   reference = @plan.references_in_turn(treatment, its_move.to).first_where(variety => {
@@ -112,10 +113,8 @@ fn Planner.try_both_moves(edit self, treatment: Treatment, move: Move, its_move:
   }) else return false
 
   moved = @plan.spread(treatment).with_both_moves(move, reference, its_move) else return false
-  if [move.from, move.to].any(zone => moved.shares[zone].lacks_reference(coming: 0)) {
-    return false
-  }
-
+  was_short = @plan.spread(treatment).shares[move.to].lacks_reference(coming: 0)
+  if moved.shares[move.to].lacks_reference(coming: 0) and not was_short { return false }
   @plan.spreads[Int(treatment)] = moved
   true
 }
@@ -149,6 +148,17 @@ fn Planner.even_one_plot(edit self, treatment: Treatment) -> Bool {
   false
 }
 
+// Returns whether any plot moved.
+fn Planner.even_zones(edit self) -> Bool {
+  var has_moved = false
+  for treatment in Treatment.all {
+    @plan.spreads[Int(treatment)].lift_limits()
+    while @even_one_plot(treatment) { has_moved = true }
+  }
+
+  has_moved
+}
+
 // Returns the watered zones' allocations and then the dry zones', each in letter order.
 pub fn allocate(
   trial: Trial,
@@ -163,9 +173,11 @@ pub fn allocate(
     fail Shortage.zones
   }
 
-  var spent = Planner { plan }.spend_the_rest(included, wishes.replicates)
-  for treatment in Treatment.all {
-    while spent.even_one_plot(treatment) {}
+  // Evening the zones can free ground for more plots.
+  var spent = Planner { plan }
+  loop {
+    spent = spent.spend_the_rest(included, wishes.replicates)
+    if not spent.even_zones() { break }
   }
 
   spent.plan.spreads.map(spread => {

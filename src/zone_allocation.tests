@@ -175,3 +175,14 @@ test "a zone that gets ahead doesn't keep another's share of a short reference" 
     expect zones.map(zone => zone.plot_counts[0]) == [1, 1, 1, 1]
   }
 }
+
+test "ground that evening frees goes to a replicate" {
+  (references, others) = ([Size(999), 999, 999, 999, 4], List.filled(12, Size(4)))
+  sown = counts(strips([34], [26, 12]), references, others, Wishes { ..usual, replicates: 3 })
+  expect sown.ends_with("+12 3+9")
+}
+
+test "a reference's replicate doesn't open a block that has no room for its references" {
+  wishes = Wishes { block_size: 8, replicates: 5, references_per_block: 2 }
+  expect counts(strips([9, 9], [9]), [99, 99], List.filled(6, Size(3)), wishes) == "2+6 2+6 / 2+6"
+}
