@@ -181,6 +181,14 @@ pub fn Spread.with_both_moves(self, move: Move, reference: Size, its_move: Move)
   if changed.is_sound([move.from, move.to]) { changed } else { none }
 }
 
+// Gives a plot to a reference that has far fewer. The blocks can always still be filled and linked.
+pub fn Spread.hand_over(edit self, zone: Size, ahead: Size, behind: Size) {
+  require @shares[zone].plot_counts[ahead] > @shares[zone].plot_counts[behind] + 1
+
+  @count(ahead, zone, -1)
+  @count(behind, zone, 1)
+}
+
 // Gives the variety one more plot, and the zone one more plot. If the variety is there already, it
 // goes to another zone, and a chain of other varieties moves up to make way.
 pub fn Spread.with_repeat(self, variety: Size, zone: Size) -> Spread? {

@@ -31,6 +31,12 @@ pub fn Stock.assign(edit self, variety: Size, treatment: Treatment) {
   @accounts[variety].plots[Int(treatment)] += 1
 }
 
+pub fn Stock.take_back(edit self, variety: Size, treatment: Treatment) {
+  require @plots(variety, treatment) > 1
+
+  @accounts[variety].plots[Int(treatment)] -= 1
+}
+
 pub fn Stock.plots(self, variety: Size, treatment: Treatment) -> Size {
   @accounts[variety].plots[Int(treatment)]
 }

@@ -180,6 +180,8 @@ pub fn allocate(
     if not spent.even_zones() { break }
   }
 
+  while spent.plan.make_up_a_turn() {}
+
   spent.plan.spreads.map(spread => {
     spread.shares.map(share => Allocation {
       site: share.site.value,

@@ -186,3 +186,27 @@ test "a reference's replicate doesn't open a block that has no room for its refe
   wishes = Wishes { block_size: 8, replicates: 5, references_per_block: 2 }
   expect counts(strips([9, 9], [9]), [99, 99], List.filled(6, Size(3)), wishes) == "2+6 2+6 / 2+6"
 }
+
+test "a reference's last packet isn't kept for a zone that has no use for it" {
+  trial = zoned_trial(strips([17, 13], [35]), [999, 9], [3, 2, 2, 2, 2, 3, 4, 6, 4, 6, 2, 3, 5, 2])
+  given = allocated(trial, Wishes { ..usual, block_size: 3 })
+  expect given.sum(zones => zones.sum(zone => zone.plot_counts[1])) == 9
+}
+
+test "on rough ground, references take turns in each zone for as long as their seed lasts" (
+  seed: Int,
+) {
+  var rng = random.new(seed)
+  for _ in 0..10 {
+    trial = drawn.zoned_trial(edit rng)
+    given = allocated(trial, drawn.wishes(edit rng)) catch Shortage(_) { continue }
+    zones = given.flat_map(each => each)
+    references = trial.included().filter(variety => trial.varieties[variety].is_reference)
+    for variety in references {
+      if zones.sum(zone => zone.plot_counts[variety]) == trial.packets(variety) { continue }
+      for zone in zones {
+        expect references.all(other => zone.plot_counts[other] <= zone.plot_counts[variety] + 1)
+      }
+    }
+  }
+}

@@ -60,3 +60,23 @@ pub fn ZonePlan.has_turn(self, reference: Size, treatment: Treatment, zone: Size
   counts = @spread(treatment).shares[zone].plot_counts
   @references.all(other => counts[other] >= counts[reference] or @stock.packets_left(other) == 0)
 }
+
+// Gives a reference a turn that it missed, as when it waited for a zone that never needed it.
+// Returns false if none has the seed for that.
+pub fn ZonePlan.make_up_a_turn(edit self) -> Bool {
+  for treatment in Treatment.all {
+    for zone in 0..@spread(treatment).shares.size {
+      counts = copy @spread(treatment).shares[zone].plot_counts
+      ahead = @references.max_by(variety => counts[variety]) else return false
+      behind = @references_in_turn(treatment, zone)
+          .first_where(variety => counts[variety] + 1 < counts[ahead])
+        else continue
+      @spreads[Int(treatment)].hand_over(zone, ahead, behind)
+      @stock.take_back(ahead, treatment)
+      @stock.assign(behind, treatment)
+      return true
+    }
+  }
+
+  false
+}
