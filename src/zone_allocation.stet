@@ -106,12 +106,10 @@ fn Planner.try_move(edit self, treatment: Treatment, move: Move) -> Bool {
 // Moves a plot, and a reference with it or in exchange for it.
 fn Planner.try_both_moves(edit self, treatment: Treatment, move: Move, its_move: Move) -> Bool {
   counts = @plan.spread(treatment).shares[its_move.from].plot_counts
-  reference = @plan.references_in_turn(treatment, its_move.to).first_where(variety => {
-    counts[variety] > 0
-      and @plan.references.all(other => counts[other] <= counts[variety])
-      and @plan.has_turn(variety, treatment, its_move.to)
-  }) else return false
-
+  reference = @plan.references_in_turn(treatment, its_move.to)
+      .filter(variety => counts[variety] > 0)
+      .max_by(variety => counts[variety])
+    else return false
   moved = @plan.spread(treatment).with_both_moves(move, reference, its_move) else return false
   was_short = @plan.spread(treatment).shares[move.to].lacks_reference(coming: 0)
   if moved.shares[move.to].lacks_reference(coming: 0) and not was_short { return false }

@@ -15,7 +15,7 @@ fn strips(watered: [Size], dry: [Size]) -> Text {
   var drawing = ""
   for zone, size in watered { drawing.add("ABCD"[zone..][..1].repeat(size)) }
   drawing.add(".")
-  for zone, size in dry { drawing.add("PQRS"[zone..][..1].repeat(size)) }
+  for zone, size in dry { drawing.add("PQRST"[zone..][..1].repeat(size)) }
   drawing
 }
 
@@ -209,4 +209,10 @@ test "on rough ground, references take turns in each zone for as long as their s
       }
     }
   }
+}
+
+test "a block can move to another zone even if it isn't its reference's turn there" {
+  drawing = strips([15, 15, 15], [16, 16, 16, 16, 16])
+  sown = counts(drawing, [999, 999], [2, 3, 3, 2, 2, 3, 2, 3, 3], Wishes { ..usual, block_size: 2 })
+  expect sown.starts_with("4+4 4+4 4+4 /")
 }
