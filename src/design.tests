@@ -319,3 +319,25 @@ test "on four strips, the example's second plots are all sown, and its efficienc
     expect efficiency.factor(Grouping.of(blocks, trial.varieties.size)) >= 0.77
   }
 }
+
+test "rough zones take their last variety on a reference's last packet, and refuse one more" (
+  seed: Int,
+) {
+  var rng = random.new(seed), trial = drawn.zoned_trial(edit rng)
+  wishes = drawn.wishes(edit rng)
+  (trial.seeds_per_plot, trial.varieties) = (1, trial_of("W", [999], [2]).varieties)
+  while shortage(trial, wishes, ground_model.strip_lengths_in_zones) is none {
+    trial.varieties.push(varieties.Variety { name: "v", seeds: 2, is_reference: rng.chance(0.1) })
+  }
+
+  expect design(trial, wishes, :rows, seed) fails _
+  _ = trial.varieties.pop()
+  if trial.varieties.size < 2 { return }
+
+  trial.varieties[0].seeds = 2
+  if shortage(trial, wishes, ground_model.strip_lengths_in_zones) is some(:seed(needed, _)) {
+    trial.varieties[0].seeds += needed
+  }
+
+  expect design(trial, wishes, :rows, seed) succeeds
+}

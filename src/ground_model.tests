@@ -7,11 +7,13 @@ import ./trial { Trial }
 // The plots of one row that have no gap of more than two between them.
 data Run { row: Int, columns: List<Int> }
 
-fn runs(trial: Trial, treatment: Treatment) -> List<Run> {
+fn runs(trial: Trial, treatment: Treatment, zone: Char? = none) -> List<Run> {
   var found = List<Run>()
   for row in 0..trial.field.rows.size {
     columns = List.filled_by(trial.field.width, column => Int(column)).filter(column => {
-      trial.field.trial_treatment(Position { row, column }, trial.buffer) == treatment
+      at = Position { row, column }
+      trial.field.trial_treatment(at, trial.buffer) == treatment
+        and (zone is none or trial.zone_at(at) == zone)
     })
 
     for column in columns {
@@ -28,9 +30,17 @@ pub fn run_lengths(trial: Trial, treatment: Treatment) -> List<Int> {
   runs(trial, treatment).map(run => Int(run.columns.size))
 }
 
-// Follows one strip to its end before it starts the next.
 pub fn strip_lengths(trial: Trial, treatment: Treatment) -> List<Int> {
-  var unused = runs(trial, treatment), lengths = List<Int>()
+  wind(runs(trial, treatment))
+}
+
+pub fn strip_lengths_in_zones(trial: Trial, treatment: Treatment) -> List<Int> {
+  trial.all_zones().flat_map(zone => wind(runs(trial, treatment, zone.letter)))
+}
+
+// Follows one strip to its end before it starts the next.
+fn wind(take unused: List<Run>) -> List<Int> {
+  var lengths = List<Int>()
   while not unused.is_empty() {
     var run = unused.remove(0), length = 0
     loop {

@@ -1,5 +1,6 @@
 #!/bin/sh
-# Runs the built program on 200 varieties, as the spec describes, and then on five times as many.
+# Runs the built program on 200 varieties, as the spec describes, and then on five times as many,
+# with and without zones.
 set -eu
 
 fail() { echo "$1"; exit 1; }
@@ -125,6 +126,28 @@ cmp first second
 # A student may need last year's map again. If this code changes, old random seeds give new maps.
 [ "$(head -n 1 first)" = "FIELD MAP, layout L5561fe04" ] || fail "the map has changed: $(head -n 1 first)"
 
+# These are the printouts from before there was a --zones.
+[ "$(cat first packets.csv | cksum)" = "291492642 174156" ] || fail "a printout has changed"
+
+# Cuts each half of the field into three zones, and checks the packets against that drawing.
+make_trial 1000
+awk '{ print NR <= 100 ? "AAAAAAAABBBBBBBBCCCCCCCCC" : "XXXXXXXXYYYYYYYYZZZZZZZZZ" }' field.txt > zones.txt
+lay_out --zones zones.txt --print csv > zoned.csv
+cut -d, -f1-4,6- zoned.csv > packets.csv
+check_packets 1000
+awk -F, '
+  function complain(problem) { print problem; is_bad = 1 }
+  FILENAME == "zones.txt" { letters[FNR] = $0; next }
+  FNR == 1 { next }
+  {
+    if (substr(letters[$2], $3, 1) != $5) complain("wrong zone: " $0)
+    if ($6 in zone_of && zone_of[$6] != $5) complain("block in two zones: " $0)
+    zone_of[$6] = $5
+    if ($9 == "no" && sown[$5, $8]++) complain("twice in a zone: " $0)
+  }
+  END { exit is_bad }' zones.txt zoned.csv
+
+make_trial 200
 if [ -c /dev/full ]; then
   code=0
   lay_out > /dev/full || code=$?
