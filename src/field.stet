@@ -71,7 +71,7 @@ spec fn marks_on(line: Str) -> [Char] {
   line.cut('#').0.trim().chars.remaining().filter(mark => mark != ' ')
 }
 
-spec fn drawn_rows(lines: [Str]) -> [List<Char>] {
+pub spec fn drawn_rows(lines: [Str]) -> [List<Char>] {
   lines.map(line => marks_on(line)).filter(marks => marks.size > 0)
 }
 

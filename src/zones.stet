@@ -37,8 +37,15 @@ pub ZonesError is Shown {
 
 // Returns the marks in each row.
 fn read_rows(drawing: Str, width: Size) -> List<List<Char>> {
+  claim if succeeds {
+    result == field.drawn_rows(drawing.lines()) and every marks in result { marks.size == width }
+  }
+
+  lines = drawing.lines()
   var rows = List<List<Char>>()
-  for index, line in drawing.lines() {
+  for index, line in lines {
+    invariant rows == field.drawn_rows(lines[..index])
+
     if line.trim().has('\r') { fail ZonesError.lone_cr(index + 1) }
     marks = field.read_marks(line)
     if marks.is_empty() { continue }
@@ -53,8 +60,29 @@ fn read_rows(drawing: Str, width: Size) -> List<List<Char>> {
   rows
 }
 
+spec fn is_usable(ground: Field, at: Position) -> Bool {
+  at.row < ground.rows.size
+    and at.column < ground.rows[at.row].size
+    and ground.rows[at.row][at.column] is :usable(_)
+}
+
+spec fn has_letter(drawn: [List<Char>], at: Position, letter: Char) -> Bool {
+  at.row < drawn.size
+    and at.column < drawn[at.row].size
+    and drawn[at.row][at.column] == letter
+    and letter != '.'
+}
+
 // Reads a drawing that has the field's shape, and a letter over each usable plot.
 pub fn parse(drawing: Str, ground: Field) -> Zones {
+  claim if succeeds {
+    every at: Position {
+      if result.letter_at(at) is some(letter) {
+        is_usable(ground, at) and has_letter(field.drawn_rows(drawing.lines()), at, letter)
+      }
+    }
+  }
+
   rows = read_rows(drawing, ground.width)
   if rows.size != ground.rows.size { fail ZonesError.wrong_height(rows.size, ground.rows.size) }
 
