@@ -60,7 +60,7 @@
   treatments counts toward its width.
 - Names that differ only in case, in invisible characters, in spaces at their ends, or in the kind or
   number of spaces between their words are the same variety, and are refused.
-- In both files, lines end in LF or CR LF. A lone CR between two rows is refused.
+- In all the files, lines end in LF or CR LF. A lone CR between two rows is refused.
 - The list's order is part of the input, so sorting it differently gives another map.
 - In the CSV output, a name that a spreadsheet would run as a formula gets a `'` in front.
 - The CSV output starts with a byte-order mark if any name in it isn't ASCII.
@@ -74,6 +74,9 @@ With `--zones`:
   and links allow. Earlier letters take the odd plots. No replicate is dropped just to even them.
 - Where a variety can't be in every zone, the random seed chooses which.
 - References take turns within each zone, and one that's short of seed is shared among the zones.
+  It may skip a turn in one zone to keep a packet for another.
+- References get their `--replicates` too, in any zone that's sown, even if that takes another block.
+- A small zone keeps room for its references, so it may get fewer other plots than it could hold.
 - A trial that wouldn't fit without zones either is refused with the message that it would get then.
-- The search keeps a variety's two plots out of the same quarter of its treatment's length, and not
+- The search keeps a variety's two plots out of the same quarter of its treatment's blocks, and not
   the same half. Halves would split zones that lie side by side into two trials, barely linked.

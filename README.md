@@ -9,14 +9,15 @@ It prints a field map, seed packet labels in planting order, and a balance repor
     stet build -o tmp/drought-layout
     tmp/drought-layout example/field.txt example/varieties.csv --seeds-per-plot 20 --random-seed 2027
 
-The example has 200 varieties, and takes less than a second. You give it two files.
+The example has 200 varieties, and takes less than a second. You give it two files, and a third if
+you want each irrigation zone to be a replicate.
 
 **The field** is a drawing with a mark for each plot. Draw it so that the soil changes from top to
 bottom, since blocks run along the rows. Spaces, blank lines and comments after `#` are ignored.
 
     W W W w W W .     # W is a watered plot, and D is a dry one
-    W W W W W W W     # w and d are unusable spots in those zones
-    W W W W W W W     # a dot is in neither zone, such as a track
+    W W W W W W W     # w and d are unusable spots in that ground
+    W W W W W W W     # a dot is neither, such as a track
     D D D D D D D
     D d D D D D D
     D D D D D D D
@@ -32,21 +33,59 @@ bottom, since blocks run along the rows. Spaces, blank lines and comments after 
 |-|-|-|
 | `--seeds-per-plot N` | required | How many seeds go in each packet |
 | `--random-seed N` | required | Any whole number of up to 18 digits. Keep it, with the files, to get the same map again |
+| `--zones FILE` | none | A drawing of the irrigation zones, as described below |
 | `--block-size N` | 8 | The most plots in a block |
-| `--replicates N` | 2 | Plots of each variety per treatment, as seed and ground allow |
+| `--replicates N` | 2 | Plots of each variety per treatment, as seed, ground and zones allow |
 | `--references-per-block N` | 1 | Reference plots in each block, as seed and ground allow |
 | `--buffer N` | 1 | Rows left out on each side of the line between watered and dry ground |
 | `--plant-along` | `rows` | `rows` or `columns`. Planting starts at the top left, and turns after each pass. A buffer or spare row takes a pass, and a track doesn't |
-| `--print` | `everything` | `map`, `labels` or `report` alone, or `csv` for a mail merge or a field book |
+| `--print` | `everything` | `map`, `labels` or `report` alone, `csv` for a mail merge or a field book, or `zones` |
 
-It exits with 1 if there's too little seed or ground for a trial, 2 for a bad file or option, and 3
-if it couldn't write the output. A closed pipe ends it quietly with 141.
+It exits with 1 if there's too little seed or ground for a trial or it doesn't fit its zones, 2 for a
+bad file or option, and 3 if it couldn't write the output. A closed pipe ends it quietly with 141.
+
+## Making each irrigation zone a replicate
+
+`--zones` takes a second drawing of the field's shape, with a capital letter over each W and D.
+Elsewhere, put a dot or any capital. Plots with the same letter are one zone, even if they lie apart,
+and a zone is all watered or all dry. Zones of one treatment need no buffer between them.
+
+    A A A . B B .
+    A A A B B B B
+    A A A B B B B
+    C C C C D D D
+    C . C C D D D
+    C C C C D D D
+
+Each block then lies in one zone, and only a reference is sown twice in a zone, whatever
+`--replicates` says. A treatment's zones get equal numbers of the other plots, within one, as far as
+ground, blocks and links allow. A treatment with just one zone has no replicates, so its blocks can
+be linked only by references.
+
+The map's key gives each zone's blocks, the labels and the CSV give each packet's zone, and the seed
+table gives each variety's zones. The report has these figures too, which `--print zones` prints alone:
+
+    zone,treatment,references,others,missing,spare
+    A,watered,1,4,1,0
+
+They count the zone's reference plots, its other sown plots, the included non-reference varieties
+that it lacks, and its spare plots.
+
+**How hard it searches.** It places the varieties one at a time, and doesn't try every way. If it gets
+stuck, it starts again with each of six ways to share the linking seed between the treatments, first
+keeping the zones even and then using as few blocks as it can. If all twelve fail, it exits with 1.
+So it may refuse a trial that could just fit, if the references lack the seed to link every block.
+That happened to 1 of 80,292 small, tight trials that a full search could fit. The zones are evened
+by moving one plot at a time, which can stop short of the best. That's likeliest with blocks of two,
+which may also leave a replicate unsown, or when references run out. If several run out, one may be
+shared unevenly.
 
 ## Reading the output
 
 Print it in a fixed-width font. Each part carries a layout code, and parts from separate runs belong
-together if their codes match. The code covers the packets: what's in each, where it goes, and their
-order. It doesn't cover the unsown ground, the seed that's left or which varieties are references.
+together if their codes match. The code covers the packets: what's in each, where it goes, its zone
+if any, and their order. It doesn't cover the unsown ground, the seed that's left or which varieties
+are references.
 
 The map shows each variety's number in your list, under its block:
 
@@ -68,9 +107,10 @@ program would stop if its search ever made a bad one.
   only tested.
 - A variety with the seed for two plots is under both treatments, and any other is under neither.
 - Within a treatment, all blocks are linked through shared varieties.
-- Each sown plot is usable, in its treatment's zone, and more than the buffer's width from any of
+- Each sown plot is usable, on its treatment's ground, and more than the buffer's width from any of
   the other treatment's ground.
 - No plot is sown twice, and no block has a variety twice.
+- With zones, every block lies in one zone, and only a reference is sown twice in a zone.
 
 How the text of your files is read is **proved** too. Opening them, and passing them and your options
 to the design, is only tested.
@@ -80,20 +120,29 @@ to the design, is only tested.
 - If a list is accepted, each row below the heading with anything in it gives one variety, in order,
   with the name, seed count and reference that are under those titles. That a good list is accepted
   and a bad one refused, the choice of its separator and the matching of its titles are only tested,
-  as are both files' error messages.
+  as are all the files' error messages.
+- If a drawing of zones is accepted, any plot that has a zone is a W or a D, and its zone is the mark
+  drawn in its place. Which drawings are accepted, and the list of zones that's printed, are only
+  tested.
 
 The compiler ensures that the design reads no clock, file or outside randomness, so it depends only
 on your files, options and random seed. No proof says that the program can't crash or run forever.
 
 The rest is **only tested**:
 
-- **Refusals.** An open field is refused only if no layout could keep the rules. On random fields
-  with rocks, ponds, tracks and several zones, each refusal matches a plain model that tries every
+- **Refusals without zones.** An open field is refused only if no layout could keep the rules. On
+  random fields with rocks, ponds and tracks, each refusal matches a plain model that tries every
   number of blocks. Both wind the blocks down the field in just one way, so a broken field may be
   refused a few varieties short of what another winding would hold. No block crosses an alley between
   two rows, so a narrow field with alleys may be refused with ground to spare (see NOTES.md).
-- **Seed and ground.** On random trials, references come before replicates, and a variety gets its
-  replicates whenever seed and ground allow. It gets no more unless it's a reference or a link.
+- **Refusals with zones.** They match that model if one reference has the seed for all the links, and
+  match a full search on 1,200 small trials.
+- **Seed and ground without zones.** On random trials, references come before replicates, and a
+  variety gets its replicates whenever seed and ground allow. It gets no more unless it's a reference
+  or a link.
+- **Seed and ground with zones.** On random trials with plenty of reference seed, the zones are even
+  and no replicate is dropped. References take turns, and one short one is shared among roomy zones.
+- **Old maps.** Without zones, one trial's printouts are pinned to those from before that option.
 - **The printouts.** The map, labels, CSV and seed table are read back on random trials, and with
   200 and 1,000 varieties. The balance figures are recounted in a plain way on small random trials.
 - **The blocks' sizes and shapes, the planting order and the balance.** The balance comes from a

@@ -27,7 +27,8 @@ data Options {
   references_per_block: Positive = 1,  // reference plots in each block, as seed and ground allow
   buffer: Buffer = 1,  // rows left out on each side of the line between watered and dry ground
   plant_along: Direction = :rows,  // the way that the planter travels
-  print: Part = :everything,  // what to print. csv has the labels as rows for a spreadsheet
+  // what to print. csv has a row for each packet, and zones for each zone
+  print: Part = :everything,
 } where print != :zones or zones is not none, "--print zones needs --zones"
 
 type Part = everything | map | labels | report | csv | zones
