@@ -74,7 +74,7 @@ that it lacks, and its spare plots.
 **How hard it searches.** It places the varieties one at a time, and doesn't try every way. If it gets
 stuck, it starts again with each of six ways to share the linking seed between the treatments, first
 keeping the zones even and then using as few blocks as it can. If all twelve fail, it exits with 1.
-So it may refuse a trial that could just fit, if the references lack the seed to link every block.
+So it may refuse a trial that could just fit, unless a reference has the seed to link every block.
 That happened to 1 of 80,292 small, tight trials that a full search could fit. The zones are evened
 by moving one plot at a time, which can stop short of the best. That's likeliest with blocks of two,
 which may also leave a replicate unsown, or when references run out. If several run out, one may be
