@@ -1,11 +1,11 @@
 # Notes
 
 ## Open questions about the spec
-- **May evening the zones cost a linking packet?** We assume so, if the seed is there. Four varieties
-  with one replicate go three and two into two zones, with one repeated as the link. The alternative
-  is to sow all four in one zone, and none in the other.
-- **May a block step over another zone's plots?** We assume so, for a gap of up to two plots, as over
-  a rock. All of its own plots are still in one zone.
+- **What if a lost plot is a variety's last under a treatment, or the last link between blocks?** The
+  ticket for `--lost` doesn't say, and withdrawing that packet would break rule 2 or 3. We keep the
+  rules: the command says why, prints nothing and exits with 1, as for too little ground. It does so
+  even if all of the variety's plots are lost. The alternative is to print with a warning, which
+  needs those rules relaxed, and a meaning for the report's figures when blocks aren't linked.
 
 ## Rules that must always hold
 1. I'm never asked to sow more seed of a variety than I have.
@@ -19,6 +19,10 @@
 7. The map, the labels and the report all describe the same layout.
 8. With zones, every block lies in one zone, and only a reference is ever sown twice in a zone.
 9. Without `--zones`, every printout is exactly what it was before there was such an option.
+10. No printout has a packet for a lost plot, and no other packet ever changes its number, plot, block
+    or variety.
+11. Without `--lost`, every printout is exactly what it was before there was such an option, with or
+    without zones.
 
 ## Other rules that a user would notice
 - The student chooses which ground is watered. The command randomizes varieties, and never that.
@@ -46,11 +50,11 @@
   block, a pair that meets again, varieties with a single plot crowded into one block, a pair that
   also meets under the other treatment, and a variety's plots at the same end of its treatment's
   ground.
-- A block is a piece of a strip, and has at least two plots. A strip starts from the left, follows
-  its row, and steps over a gap of up to two plots, whether that's unusable ground or a track. Where
-  it stops, it turns into the leftmost stretch of the next row that has an end within three columns,
-  and that no earlier strip has taken. It enters by the nearer end. A strip of one plot is spare, so
-  a broken field holds a little less than its usable plots.
+- A block is a piece of a strip, and is laid out with at least two plots. A strip starts from the
+  left, follows its row, and steps over a gap of up to two plots, whether that's unusable ground or a
+  track. Where it stops, it turns into the leftmost stretch of the next row that has an end within
+  three columns, and that no earlier strip has taken. It enters by the nearer end. A strip of one
+  plot is spare, so a broken field holds a little less than its usable plots.
 - Without zones, a trial is refused only if fewer than two varieties have the seed for it, or no way
   of cutting the strips into blocks has the ground and the seed to hold every variety and link them.
 - Spare ground is left toward the bottom of each strip, and separate strips share the blocks.
@@ -68,10 +72,13 @@
 With `--zones`:
 - A letter is a zone if it's over any W or D, even if they're all buffer. A buffer plot needs a letter.
 - Each zone has its own strips, and its blocks are numbered from the top.
+- A block may step over up to two plots of another zone, as over a rock.
 - A variety that isn't a reference gets at most one plot in a zone, even as a link. Within that limit,
   seed and ground are spent in the order above. Links may pass through the treatment's other zones.
 - A treatment's zones get equal numbers of non-reference plots, within one, as far as ground, blocks
   and links allow. Earlier letters take the odd plots. No replicate is dropped just to even them.
+- Evening the zones may cost a linking packet, if the seed is there. Four varieties with one replicate
+  go three and two into two zones, with one repeated as the link.
 - Where a variety can't be in every zone, the random seed chooses which.
 - References take turns within each zone, and one that's short of seed is shared among the zones.
   It may skip a turn in one zone to keep a packet for another.
@@ -80,3 +87,11 @@ With `--zones`:
 - A trial that wouldn't fit without zones either is refused with the message that it would get then.
 - The search keeps a variety's two plots out of the same quarter of its treatment's blocks, and not
   the same half. Halves would split zones that lie side by side into two trials, barely linked.
+
+With `--lost`:
+- The rules that must always hold are judged on what's still sown, with all the lost plots taken
+  together. So a whole block may be given up, even if its linking plot alone may not.
+- The value has no spaces. A row or column of 0 or less is off the field.
+- A trial that can't be laid out exits with 1, whatever places are named. Otherwise, the first place
+  with no packet is refused before any loss is judged.
+- The map's key gives each zone's first and last block that still have a plot.
