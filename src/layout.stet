@@ -1,12 +1,23 @@
 // A finished layout, and the rules that it has to keep. The search that proposes one isn't
-// trusted: `accept` tests each rule, and is the only way to make a Layout.
+// trusted: `accept` tests each rule, and is the only way to make a new Layout. After that, it can
+// only lose plots, by `without`.
 
 import ./field { Position, Treatment }
 import ./trial { Plot, Trial }
 import ./zones { Zone }
 
-pub type Layout { pub readonly trial: Trial, pub readonly plots: List<Plot> }
+pub type Layout {
+  pub readonly trial: Trial,
+  pub readonly planned: List<Plot>,  // one for each packet that was filled, in planting order
+  pub readonly lost: Set<Position>,
+  pub readonly plots: List<Plot>,  // those that are still sown
+}
   claim keeps_every_rule(@trial, @plots)
+  claim @plots == still_sown(@planned, @lost)
+
+spec fn still_sown(plots: [Plot], lost: Set<Position>) -> [Plot] {
+  plots.filter(plot => not lost.has(plot.at))
+}
 
 pub fn Layout.plots_in(self, zone: Zone) -> List<Plot> {
   @plots.filter(plot => @trial.zone_at(plot.at) == zone.letter)
@@ -124,6 +135,7 @@ pub type BrokenRule =
 pub fn accept(take trial: Trial, take plots: List<Plot>) -> Layout {
   claim succeeds == keeps_every_rule(old trial, old plots)
   claim if succeeds { result.plots == old plots and result.trial == old trial }
+  claim if succeeds { result.planned == old plots and result.lost.is_empty() }
 
   if plots.any(plot => plot.variety >= trial.varieties.size) { fail BrokenRule.unknown_variety }
   if not check_seed(trial, plots) { fail BrokenRule.seed }
@@ -136,7 +148,18 @@ pub fn accept(take trial: Trial, take plots: List<Plot>) -> Layout {
     if not check_zone_repeats(trial, plots) { fail BrokenRule.zone_repeat }
   }
 
-  Layout { trial, plots }
+  Layout { trial, planned: plots, lost: Set(), plots }
+}
+
+// Gives up just these plots, and moves no other. What's left has to keep every rule.
+pub fn Layout.without(self, lost: Set<Position>) -> Layout {
+  claim succeeds == keeps_every_rule(@trial, still_sown(@planned, lost))
+  claim if succeeds {
+    result.trial == @trial and result.planned == @planned and result.lost == lost
+  }
+
+  left = accept(@trial, @planned.filter(plot => not lost.has(plot.at)))
+  Layout { ..left, planned: @planned, lost }
 }
 
 fn check_seed(trial: Trial, plots: [Plot]) -> Bool {

@@ -98,3 +98,26 @@ test "a chain is followed whatever order its plots are in, and a missing link is
     expect not check_links(plots.filter(plot => plot.at.column != link), :dry)
   }
 }
+
+// Gives up these columns of the watered row, which has the blocks a b, a c and b c.
+fn without_columns(columns: [Size]) -> Layout {
+  var trial = small_trial(), plots = good_plots()
+  trial.field = field.parse("WWWWWW\nWWWWWW\nDDDDDD\nDDDDDD")
+  trial.varieties[1].seeds = 30
+  for (column, variety) in [(4, 1), (5, 2)] {
+    plots.push(Plot { at: Position { row: 0, column }, treatment: :watered, block: 2, variety })
+  }
+
+  accept(trial, plots).without(Set.of(columns.map(column => Position { row: 0, column })))
+}
+
+test "a block may lose some of its plots, or all of them" {
+  one = without_columns([0])
+  expect one.planned.size == 10 and one.plots == one.planned[1..]
+  expect without_columns([4, 5]).plots == good_plots()
+}
+
+test "a loss can't take a variety out of a treatment, or cut a block off" {
+  expect without_columns([1, 4]) fails :treatments
+  expect without_columns([0, 4]) fails :links
+}
