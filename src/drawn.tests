@@ -95,3 +95,21 @@ pub fn any_layout(seed: Int, has_zones: Bool = false) -> Layout {
     }
   }
 }
+
+// Gives up plots at random, from one to nearly all that the rules allow. Some take their whole
+// block with them.
+pub fn with_losses(whole: Layout, seed: Int) -> Layout {
+  var rng = random.new(seed), left = copy whole
+  for _ in 0..rng.between(1, whole.plots.size) {
+    (hit, takes_block) = (whole.plots[rng.below(whole.plots.size)], rng.chance(0.3))
+    washed_out = whole.plots.filter(plot => {
+      plot == hit or (takes_block and plot.treatment == hit.treatment and plot.block == hit.block)
+    })
+
+    left = whole.without(left.lost.union(Set.of(washed_out.map(plot => plot.at)))) catch _ {
+      continue
+    }
+  }
+
+  left
+}

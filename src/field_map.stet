@@ -16,7 +16,9 @@ const legend = """
 // One position of the grid. Only a sown plot has a block.
 type Cell { block: Text?, mark: Text }
 
-fn unsown_mark(trial: Trial, at: Position) -> Str {
+fn unsown_mark(layout: Layout, at: Position) -> Str {
+  if layout.lost.has(at) { return "x" }
+  trial = layout.trial
   match trial.field.ground(at) {
     :outside => "."
     :unusable(_) => "x"
@@ -28,7 +30,7 @@ fn cells(layout: Layout) -> List<List<Cell>> {
   trial = layout.trial
   var rows = List.filled_by(trial.field.rows.size, row => {
     List.filled_by(trial.field.width, column => {
-      Cell { block: none, mark: unsown_mark(trial, Position { row, column }) }
+      Cell { block: none, mark: unsown_mark(layout, Position { row, column }) }
     })
   })
 

@@ -2,7 +2,7 @@
 
 import csv
 import unicode
-import ./layout { Layout }
+import ./layout { Layout, Packet }
 import ./naming
 
 const labels_across = 3
@@ -15,12 +15,12 @@ const headings: List<Text> = [
 // Where the zone goes, if the trial has zones.
 const zone_column = 4
 
-fn label_lines(layout: Layout, index: Size, code: Str) -> List<Text> {
-  plot = layout.plots[index]
+fn label_lines(layout: Layout, packet: Packet, code: Str) -> List<Text> {
+  plot = packet.plot
   seeds = layout.trial.seeds_per_plot.with_noun("seed", "seeds")
   zone = if layout.trial.zone_at(plot.at) is some(letter) { "zone {letter}, " } else { "" }
   [
-    "Packet {index + 1} of {layout.plots.size}",
+    "Packet {packet.number} of {layout.planned.size}",
     layout.trial.varieties[plot.variety].name,
     "variety {naming.variety_number(layout.trial, plot.variety)}, {seeds}",
     "row {plot.at.row + 1}, column {plot.at.column + 1}",
@@ -36,7 +36,7 @@ fn cutting_line(labels: Size, width: Size) -> Text {
 // The labels read from left to right, and then down.
 pub fn sheet(layout: Layout) -> Text {
   code = naming.layout_code(layout)
-  labels = List.filled_by(layout.plots.size, index => label_lines(layout, index, code))
+  labels = layout.packets().map(packet => label_lines(layout, packet, code))
   var width = 0
   for label in labels {
     for line in label { width = max(width, unicode.display_width(line)) }
@@ -66,10 +66,10 @@ pub fn spreadsheet(layout: Layout) -> Text {
   var titles = copy headings
   if layout.trial.zones is not none { titles.insert(zone_column, "zone") }
   writer.write_row(titles)
-  for index, plot in layout.plots {
+  for Packet { number, plot } in layout.packets() {
     variety = layout.trial.varieties[plot.variety]
     var cells: List<Text> = [
-      "{index + 1}",
+      "{number}",
       "{plot.at.row + 1}",
       "{plot.at.column + 1}",
       plot.treatment.name,

@@ -19,6 +19,25 @@ spec fn still_sown(plots: [Plot], lost: Set<Position>) -> [Plot] {
   plots.filter(plot => not lost.has(plot.at))
 }
 
+pub data Packet { number: Int, plot: Plot }
+
+// The packets that are still to be sown, under the numbers that they were first given.
+pub fn Layout.packets(self) -> List<Packet> {
+  claim result.map(packet => packet.plot) == @plots
+  claim every packet in result {
+    1 <= packet.number <= @planned.size and @planned[packet.number - 1] == packet.plot
+  }
+
+  claim every packet in result { not @lost.has(packet.plot.at) }
+
+  var packets = List<Packet>()
+  for index, plot in @planned {
+    if not @lost.has(plot.at) { packets.push(Packet { number: index + 1, plot }) }
+  }
+
+  packets
+}
+
 pub fn Layout.plots_in(self, zone: Zone) -> List<Plot> {
   @plots.filter(plot => @trial.zone_at(plot.at) == zone.letter)
 }

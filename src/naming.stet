@@ -18,11 +18,11 @@ pub fn variety_number(trial: Trial, variety: Size) -> Text {
   if trial.varieties[variety].is_reference { "{variety + 1}*" } else { "{variety + 1}" }
 }
 
-// A short code for what's sown where. Sheets that were printed by separate runs belong together if
-// their codes match.
+// A short code for what was planned where, so losing a plot doesn't change it. Sheets that were
+// printed by separate runs belong together if their codes match.
 pub fn layout_code(layout: Layout) -> Text {
   var contents = "{layout.trial.seeds_per_plot}\n"
-  for plot in layout.plots {
+  for plot in layout.planned {
     contents.add("{plot.at.row} {plot.at.column} {block_name(plot.treatment, plot.block)} ")
     if layout.trial.zone_at(plot.at) is some(zone) { contents.add("{zone} ") }
     contents.add("{plot.variety} {layout.trial.varieties[plot.variety].name}\n")

@@ -30,6 +30,7 @@ fn expected_on_map(made: Layout, at: Position) -> (Text, Text) {
     return (block_of(plot), number_of(made, plot.variety))
   }
 
+  if made.planned.any(plot => plot.at == at) { return ("", "x") }
   match made.trial.field.ground(at) {
     :usable(zone) if made.trial.field.trial_treatment(at, made.trial.buffer) == zone => ("", "o")
     :usable(_) => ("", "~")
@@ -49,13 +50,20 @@ fn letters_of(made: Layout, is_wanted: fn(Plot) -> Bool) -> Text {
   Text.from_chars(letters)
 }
 
-// Each zone's blocks follow on from those of the treatment's earlier zones.
+// Each zone's blocks follow on from those of the treatment's earlier zones. A range doesn't start
+// or end with a block that has lost all its plots.
 fn expected_zone_key(made: Layout) -> List<Text> {
   var lines = List<Text>(), numbered = [0, 0]
   for zone in made.trial.all_zones() {
-    own = made.plots.filter(plot => made.trial.zone_at(plot.at) == zone.letter)
-    (initial, first) = (zone.treatment.name[..1].upper_ascii(), numbered[Int(zone.treatment)] + 1)
-    last = first + Set.of(own.map(plot => plot.block)).size - 1
+    own = made.planned.filter(plot => made.trial.zone_at(plot.at) == zone.letter)
+    initial = zone.treatment.name[..1].upper_ascii()
+    var first = numbered[Int(zone.treatment)] + 1
+    var last = first + Set.of(own.map(plot => plot.block)).size - 1
+    numbered[Int(zone.treatment)] = last
+
+    sown = own.filter(plot => made.plots.has(plot)).map(plot => plot.block + 1)
+    while first <= last and not sown.has(first) { first += 1 }
+    while first <= last and not sown.has(last) { last -= 1 }
     blocks = if last < first {
       "no blocks"
     } else if last == first {
@@ -65,7 +73,6 @@ fn expected_zone_key(made: Layout) -> List<Text> {
     }
 
     lines.push("zone {zone.letter}, {zone.treatment.name}: {blocks}")
-    numbered[Int(zone.treatment)] = last
   }
 
   lines
@@ -210,6 +217,28 @@ test "the printouts of a drawn trial with zones all show its layout and its zone
   check_zone_figures(made)
   expect labels.spreadsheet(made).lines()[0]
     == "packet,row,column,treatment,zone,block,number,variety,reference,seeds,layout"
+}
+
+test "lost plots leave the printouts, and every other packet reads as before" (
+  seed: Int,
+  has_zones: Bool,
+) {
+  whole = drawn.any_layout(seed, has_zones)
+  (left, code) = (drawn.with_losses(whole, seed), naming.layout_code(whole))
+  check_map(left, code)
+  check_seed_table(left, code)
+
+  spreadsheet = labels.spreadsheet(whole)
+  var cut = cut_out(labels.sheet(whole)), rows = spreadsheet.lines()
+  for index, plot in reverse whole.plots {
+    if not left.lost.has(plot.at) { continue }
+    cut.remove(index)
+    rows.remove(index + 1)
+  }
+
+  expect labels.sheet(left).starts_with("SEED PACKET LABELS, layout {code}\n")
+  expect cut_out(labels.sheet(left)) == cut
+  expect labels.spreadsheet(left).lines() == rows
 }
 
 test "with 200 varieties, numbers of three digits keep their places" {
