@@ -38,6 +38,13 @@ pub fn Layout.packets(self) -> List<Packet> {
   packets
 }
 
+// The numbers of the lost plots' packets, in rising order.
+pub fn Layout.withdrawn(self) -> List<Int> {
+  List
+    .filled_by(@planned.size, index => index + 1)
+    .filter(number => @lost.has(@planned[number - 1].at))
+}
+
 pub fn Layout.plots_in(self, zone: Zone) -> List<Plot> {
   @plots.filter(plot => @trial.zone_at(plot.at) == zone.letter)
 }

@@ -227,6 +227,7 @@ test "lost plots leave the printouts, and every other packet reads as before" (
   (left, code) = (drawn.with_losses(whole, seed), naming.layout_code(whole))
   check_map(left, code)
   check_seed_table(left, code)
+  if has_zones { check_zone_figures(left) }
 
   spreadsheet = labels.spreadsheet(whole)
   var cut = cut_out(labels.sheet(whole)), rows = spreadsheet.lines()

@@ -18,6 +18,7 @@ fn grouping_of(layout: Layout, treatment: Treatment) -> Grouping {
     blocks[plot.block].push(plot.variety)
   }
 
+  blocks.retain(block => not block.is_empty())  // A block may have lost all of its plots.
   Grouping.of(blocks, layout.trial.varieties.size)
 }
 
@@ -42,10 +43,14 @@ fn Comparison.add_tally(edit self, label: fn(Int) -> Text, values: fn(Grouping) 
   }
 }
 
-fn add_ground(edit figures: Comparison, trial: Trial) {
+fn add_ground(edit figures: Comparison, layout: Layout) {
+  trial = layout.trial
   figures.add("Plots sown", (_, groups) => "{groups.slots().size}")
   figures.add("Spare plots", (treatment, groups) => {
-    room = trial.count_positions(at => trial.field.trial_treatment(at, trial.buffer) == treatment)
+    room = trial.count_positions(at => {
+      trial.field.trial_treatment(at, trial.buffer) == treatment and not layout.lost.has(at)
+    })
+
     "{room - groups.slots().size}"
   })
 
@@ -62,7 +67,7 @@ fn add_ground(edit figures: Comparison, trial: Trial) {
 fn add_blocks(edit figures: Comparison, trial: Trial) {
   figures.add("Blocks", (_, groups) => "{groups.blocks.size}")
   figures.add_tally(
-    size => "of {size} plots",
+    size => "of {size.with_noun("plot", "plots")}",
     groups => groups.blocks.map(block => Int(block.size)),
   )
   figures.add_tally(
@@ -131,11 +136,17 @@ fn seed_table(layout: Layout, watered: Grouping, dry: Grouping) -> Text {
   unicode.format_table(rows, [Align.left, :left, :right, :right, :right, :right, :right])
 }
 
+// It's empty if no plot was lost.
+fn withdrawn_line(layout: Layout) -> Text {
+  numbers = layout.withdrawn().map(number => "{number}")
+  if numbers.is_empty() { "" } else { "Packets withdrawn: {numbers.join(", ")}\n" }
+}
+
 pub fn write(layout: Layout, wishes: Wishes, random_seed: Int) -> Text {
   trial = layout.trial
   (watered, dry) = (grouping_of(layout, :watered), grouping_of(layout, :dry))
   var figures = Comparison { groupings: [watered, dry] }
-  add_ground(edit figures, trial)
+  add_ground(edit figures, layout)
   add_blocks(edit figures, trial)
   add_varieties(edit figures, trial)
   figures.add("Efficiency factor (at most 1)", (_, groups) => efficiency.factor(groups).to_fixed(3))
@@ -148,7 +159,7 @@ pub fn write(layout: Layout, wishes: Wishes, random_seed: Int) -> Text {
     Random seed {random_seed}, seeds per plot {trial.seeds_per_plot}, buffer {trial.buffer}
     Asked for: block size {wishes.block_size}, replicates {wishes.replicates}, references per block {wishes.references_per_block}
     Varieties included: {trial.included().size} of {trial.varieties.size}
-
+    {withdrawn_line(layout)}
     {unicode.format_table(figures.rows, [Align.left, :right, :right])}
     Pairs sharing a block under both treatments: {repeated}
 

@@ -104,6 +104,19 @@ test "each treatment's figures are its own" {
     """
 }
 
+test "a block with one plot left is counted, and one with none isn't" {
+  (columns, withdrawn, blocks) = each(
+    ("1", "16", "Blocks 2 5 of 1 plot 0 1 of 2 plots 0 4 of 4 plots 2 0 with"),
+    ("10", "15, 16", "Blocks 2 4 of 2 plots 0 4 of 4 plots 2 0 with"),
+  )
+
+  lost = Set.of(columns.bytes.map(digit => Position { row: 7, column: digit - '0' }))
+  wishes = Wishes { block_size: 4, replicates: 3, references_per_block: 2 }
+  text = write(lopsided_layout().without(lost), wishes, 1)
+  expect text.contains("Varieties included: 5 of 5\nPackets withdrawn: {withdrawn}\n\n")
+  expect text.words().list().join(" ").contains("Spare plots 0 10 Buffer plots 3 4 {blocks}")
+}
+
 // The rest of this file recounts a report in the plainest way, with none of the report's code.
 
 type Block = List<Size>
@@ -197,6 +210,7 @@ fn recount(made: Layout, treatment: Treatment, sown: [Size]) -> Map<Text, Int> {
       if ground != :usable(treatment) { continue }
       is_buffer = trial.field.trial_treatment(at, trial.buffer) is none
       is_sown = made.plots.any(plot => plot.at == at)
+      if not is_sown and made.planned.any(plot => plot.at == at) { continue }
       figures.increment(
         if is_sown { "Plots sown" } else if is_buffer { "Buffer plots" } else { "Spare plots" }
       )
@@ -206,7 +220,7 @@ fn recount(made: Layout, treatment: Treatment, sown: [Size]) -> Map<Text, Int> {
   for block in blocks {
     references = block.count(variety => trial.varieties[variety].is_reference)
     figures.increment("Blocks")
-    figures.increment("of {block.size} plots")
+    figures.increment(if block.size == 1 { "of 1 plot" } else { "of {block.size} plots" })
     figures.increment("with {references.with_noun("reference", "references")}")
   }
 
@@ -236,16 +250,22 @@ fn read_row(line: Str, treatment: Treatment) -> (Text, Text) {
   (words[..words.size - 2].join(" "), words[words.size - if treatment == :dry { 1 } else { 2 }])
 }
 
-test "every balance figure of a drawn layout matches a plain recount" (seed: Int) {
-  made = drawn.any_layout(seed)
+fn check_figures(made: Layout, seed: Int) {
   wishes = Wishes { block_size: 9, replicates: 5, references_per_block: 3 }
   [_, settings, figures, in_both, _] =
     write(made, wishes, seed).split_text("\n\n").list() else panic("the report has five parts")
   sown = Set.of(made.plots.map(plot => plot.variety)).keys()
+  var withdrawn = ""
+  for index, plot in made.planned {
+    if made.plots.has(plot) { continue }
+    withdrawn.add(if withdrawn.is_empty() { "\nPackets withdrawn: " } else { ", " })
+    withdrawn.add("{index + 1}")
+  }
+
   expect settings == """
     Random seed {seed}, seeds per plot {made.trial.seeds_per_plot}, buffer {made.trial.buffer}
     Asked for: block size 9, replicates 5, references per block 3
-    Varieties included: {sown.size} of {made.trial.varieties.size}
+    Varieties included: {sown.size} of {made.trial.varieties.size}{withdrawn}
     """
 
   for treatment in Treatment.all {
@@ -263,4 +283,12 @@ test "every balance figure of a drawn layout matches a plain recount" (seed: Int
   dry = blocks_shared(blocks_under(made, :dry), sown)
   both = List.filled_by(dry.size, pair => min(watered[pair], dry[pair])).count(fewer => fewer > 0)
   expect in_both == "Pairs sharing a block under both treatments: {both}"
+}
+
+test "every balance figure of a drawn layout matches a plain recount" (seed: Int) {
+  check_figures(drawn.any_layout(seed), seed)
+}
+
+test "after losses, the figures count only what's still sown" (seed: Int) {
+  check_figures(drawn.with_losses(drawn.any_layout(seed), seed), seed)
 }

@@ -14,7 +14,9 @@ fn row(layout: Layout, zone: Zone) -> List<Text> {
   })
 
   room = trial.count_positions(at => {
-    trial.zone_at(at) == zone.letter and trial.field.trial_treatment(at, trial.buffer) is not none
+    trial.zone_at(at) == zone.letter
+      and trial.field.trial_treatment(at, trial.buffer) is not none
+      and not layout.lost.has(at)
   })
 
   [
