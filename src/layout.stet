@@ -268,7 +268,7 @@ spec fn stays_with(first: Plot, plots: [Plot], blocks: Set<Size>, varieties: Set
 }
 
 // Spreads out from one block, through its varieties to their other blocks, and so on.
-fn check_links(plots: [Plot], treatment: Treatment) -> Bool {
+pub fn check_links(plots: [Plot], treatment: Treatment) -> Bool {
   claim result == is_linked(plots, treatment)
 
   first = plots.first_where(plot => plot.treatment == treatment) else return true

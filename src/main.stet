@@ -9,6 +9,7 @@ import ./field { Buffer, Field }
 import ./field_map
 import ./labels
 import ./layout { Layout }
+import ./losses { Place }
 import ./report
 import ./trial { BlockSize, Positive, Trial, Wishes }
 import ./varieties
@@ -27,6 +28,7 @@ data Options {
   references_per_block: Positive = 1,  // reference plots in each block, as seed and ground allow
   buffer: Buffer = 1,  // rows left out on each side of the line between watered and dry ground
   plant_along: Direction = :rows,  // the way that the planter travels
+  lost: List<Place>,  // a plot to give up without moving the rest, counted from 1 as on the labels
   // what to print. csv has a row for each packet, and zones for each zone
   print: Part = :everything,
 } where print != :zones or zones is not none, "--print zones needs --zones"
@@ -38,6 +40,7 @@ Options is cli.Cli {
   varieties as "VARIETIES",
   zones as "--zones FILE",
   plant_along as "--plant-along",
+  lost as "--lost ROW,COLUMN",
   print as "--print"
 }
 
@@ -92,6 +95,13 @@ fn warn_of_varieties_left_out(trial: Trial) {
   }
 }
 
+fn give_up(whole: Layout, places: [Place]) -> Layout {
+  losses.give_up(whole, places) catch refusal {
+    exit: Exit = if refusal is :no_packet(_) { :bad_input } else { :no_layout }
+    fail Failure { exit, message: "--lost: {refusal}" }
+  }
+}
+
 fn printout(layout: Layout, options: Options, part: Part) -> Text {
   match part {
     :everything =>
@@ -108,10 +118,11 @@ fn run(options: Options) {
   trial = read_trial(options)
   warn_of_varieties_left_out(trial)
   wishes = options.wishes()
-  layout = design.design(trial, wishes, options.plant_along, options.random_seed) catch shortage {
+  whole = design.design(trial, wishes, options.plant_along, options.random_seed) catch shortage {
     fail Failure { exit: :no_layout, message: "{shortage}" }
   }
 
+  layout = if options.lost.is_empty() { whole } else { give_up(whole, options.lost) }
   io.with_stdout(add => add(printout(layout, options, options.print))) catch e {
     fail Failure { exit: :lost_output, message: "the output is incomplete: {e}" }
   }

@@ -285,3 +285,228 @@ test "the zones can't be printed unless they're given" with scenarios {
     expect run.exit_code == 2 and run.stdout == "" and run.stderr.contains("needs --zones")
   })
 }
+
+// A trial of 16 packets, in four complete blocks.
+fn run_small_trial(options: Str) -> CommandResult {
+  write_file("field.txt", "WWWWW\nWWWWW\n.....\nDDDDD\nDDDDD\n")
+  write_file("zones.txt", "AAAAA\nBBBBB\n.....\nCCCCC\nDDDDD\n")
+  write_file("list.csv", "variety,seeds,reference\nSahel,200,yes\nPI-1,45,\nPI-2,40,\nPI-3,60,\n")
+  run_command("field.txt list.csv --seeds-per-plot 10 --random-seed 7 --block-size 4 {options}")
+}
+
+test "the CSV leaves out lost plots, in whatever order and however often they're named"
+    with scenarios {
+  with_tool(() => {
+    stdout = """
+      packet,row,column,treatment,block,number,variety,reference,seeds,layout
+      1,1,1,watered,W1,1,Sahel,yes,10,Lf73d7645
+      2,1,2,watered,W1,2,PI-1,no,10,Lf73d7645
+      4,1,4,watered,W1,3,PI-2,no,10,Lf73d7645
+      5,1,5,watered,W2,2,PI-1,no,10,Lf73d7645
+      6,2,5,watered,W2,3,PI-2,no,10,Lf73d7645
+      7,2,4,watered,W2,1,Sahel,yes,10,Lf73d7645
+      8,2,3,watered,W2,4,PI-3,no,10,Lf73d7645
+      9,4,1,dry,D1,3,PI-2,no,10,Lf73d7645
+      10,4,2,dry,D1,1,Sahel,yes,10,Lf73d7645
+      11,4,3,dry,D1,4,PI-3,no,10,Lf73d7645
+      12,4,4,dry,D1,2,PI-1,no,10,Lf73d7645
+      13,4,5,dry,D2,2,PI-1,no,10,Lf73d7645
+      14,5,5,dry,D2,1,Sahel,yes,10,Lf73d7645
+      16,5,3,dry,D2,4,PI-3,no,10,Lf73d7645
+
+      """
+    run = run_small_trial("--lost 5,4 --lost 1,3 --lost 5,4 --print csv")
+    expect run == CommandResult { stdout }
+  })
+}
+
+test "the map shows a lost plot as unusable, and keeps its code" with scenarios {
+  with_tool(() => {
+    stdout = """
+      FIELD MAP, layout Lf73d7645
+
+           column
+      row  1  2  3  4  5
+           W1---    W1 W2
+        1  1* 2  x  3  2
+                 W2------
+        2  o  o  4  1* 3
+
+        3  .  .  .  .  .
+           D1--------- D2
+        4  3  1* 4  2  2
+                 D2------
+        5  o  o  4  3  1*
+
+      Each plot shows its variety's number, under the name of its block.
+      W watered   D dry   * reference   ~ buffer   x unusable   o spare   . outside the zones
+
+      1*  Sahel  2  PI-1  3  PI-2  4  PI-3
+
+      """
+    run = run_small_trial("--lost 1,3 --print map")
+    expect run == CommandResult { stdout }
+  })
+}
+
+test "the labels close up over a lost plot, and keep their numbers" with scenarios {
+  with_tool(() => {
+    stdout = """
+      SEED PACKET LABELS, layout Lf73d7645
+
+      +----------------------+----------------------+----------------------+
+      | Packet 1 of 16       | Packet 2 of 16       | Packet 4 of 16       |
+      | Sahel                | PI-1                 | PI-2                 |
+      | variety 1*, 10 seeds | variety 2, 10 seeds  | variety 3, 10 seeds  |
+      | row 1, column 1      | row 1, column 2      | row 1, column 4      |
+      | WATERED, block W1    | WATERED, block W1    | WATERED, block W1    |
+      | layout Lf73d7645     | layout Lf73d7645     | layout Lf73d7645     |
+      +----------------------+----------------------+----------------------+
+      | Packet 5 of 16       | Packet 6 of 16       | Packet 7 of 16       |
+      | PI-1                 | PI-2                 | Sahel                |
+      | variety 2, 10 seeds  | variety 3, 10 seeds  | variety 1*, 10 seeds |
+      | row 1, column 5      | row 2, column 5      | row 2, column 4      |
+      | WATERED, block W2    | WATERED, block W2    | WATERED, block W2    |
+      | layout Lf73d7645     | layout Lf73d7645     | layout Lf73d7645     |
+      +----------------------+----------------------+----------------------+
+      | Packet 8 of 16       | Packet 9 of 16       | Packet 10 of 16      |
+      | PI-3                 | PI-2                 | Sahel                |
+      | variety 4, 10 seeds  | variety 3, 10 seeds  | variety 1*, 10 seeds |
+      | row 2, column 3      | row 4, column 1      | row 4, column 2      |
+      | WATERED, block W2    | DRY, block D1        | DRY, block D1        |
+      | layout Lf73d7645     | layout Lf73d7645     | layout Lf73d7645     |
+      +----------------------+----------------------+----------------------+
+      | Packet 11 of 16      | Packet 12 of 16      | Packet 13 of 16      |
+      | PI-3                 | PI-1                 | PI-1                 |
+      | variety 4, 10 seeds  | variety 2, 10 seeds  | variety 2, 10 seeds  |
+      | row 4, column 3      | row 4, column 4      | row 4, column 5      |
+      | DRY, block D1        | DRY, block D1        | DRY, block D2        |
+      | layout Lf73d7645     | layout Lf73d7645     | layout Lf73d7645     |
+      +----------------------+----------------------+----------------------+
+      | Packet 14 of 16      | Packet 15 of 16      | Packet 16 of 16      |
+      | Sahel                | PI-2                 | PI-3                 |
+      | variety 1*, 10 seeds | variety 3, 10 seeds  | variety 4, 10 seeds  |
+      | row 5, column 5      | row 5, column 4      | row 5, column 3      |
+      | DRY, block D2        | DRY, block D2        | DRY, block D2        |
+      | layout Lf73d7645     | layout Lf73d7645     | layout Lf73d7645     |
+      +----------------------+----------------------+----------------------+
+
+      """
+    run = run_small_trial("--lost 1,3 --print labels")
+    expect run == CommandResult { stdout }
+  })
+}
+
+test "the report lists the packets withdrawn, and counts the rest" with scenarios {
+  with_tool(() => {
+    stdout = """
+      BALANCE REPORT, layout Lf73d7645
+
+      Random seed 7, seeds per plot 10, buffer 1
+      Asked for: block size 4, replicates 2, references per block 1
+      Varieties included: 4 of 4
+      Packets withdrawn: 3, 15
+
+                                            watered    dry
+      Plots sown                                  7      7
+      Spare plots                                 2      2
+      Buffer plots                                0      0
+      Blocks                                      2      2
+        of 3 plots                                1      1
+        of 4 plots                                1      1
+        with 1 reference                          2      2
+      Most links needed to join two blocks        1      1
+      Varieties other than references             3      3
+        with 1 plot                               1      1
+        with 2 plots                              2      2
+      Pairs of varieties                          6      6
+        sharing no block                          0      0
+        sharing 1 block                           3      3
+        sharing 2 blocks                          3      3
+      Efficiency factor (at most 1)           0.955  0.955
+
+      Pairs sharing a block under both treatments: 6
+
+      Plots and seed of each variety
+      no.  variety  watered  dry  seeds  sown  left
+      1*   Sahel          2    2    200    40   160
+      2    PI-1           2    2     45    40     5
+      3    PI-2           2    1     40    30    10
+      4    PI-3           1    2     60    30    30
+
+      """
+    run = run_small_trial("--lost 5,4 --lost 1,3 --print report")
+    expect run == CommandResult { stdout }
+  })
+}
+
+test "a zone's lost plots are neither sown nor spare" with scenarios {
+  with_tool(() => {
+    stdout = """
+      zone,treatment,references,others,missing,spare
+      A,watered,1,3,0,1
+      B,watered,1,2,1,1
+      C,dry,1,3,0,1
+      D,dry,0,3,0,1
+
+      """
+    run = run_small_trial("--zones zones.txt --lost 2,3 --lost 5,1 --print zones")
+    expect run == CommandResult { stdout }
+  })
+}
+
+test "a lost place that had no packet exits with 2, and is named" with scenarios {
+  with_tool(() => {
+    // These are an unusable spot and a buffer.
+    for row in [2, 3] {
+      expect run_command("{usual} --lost {row},3")
+        == refusal(2, "--lost: no packet was meant for row {row}, column 3")
+    }
+
+    // The first two are spare and a track, and the rest are off the field.
+    for place in ["2,1", "3,2", "6,1", "1,6", "0,1", "1,0", "-1,3", "1,99999999999999999999"] {
+      expect run_small_trial("--lost 1,3 --lost {place}")
+        == refusal(2, "--lost: no packet was meant for row {place.replace(",", ", column ")}")
+    }
+  })
+}
+
+test "a lost place that isn't two whole numbers exits with 2" with scenarios {
+  with_tool(() => {
+    for value in [" 3", "=", " 1,", " ,3", " 1,3,4", " 1,,3", " 1.0,3", " a,b", " 1:3", " 1,３"] {
+      run = run_small_trial("--lost{value}")
+      expect run.exit_code == 2 and run.stdout == ""
+      expect run.stderr.contains("--lost") and run.stderr.contains("two whole numbers")
+    }
+  })
+}
+
+fn refused_loss(reason: Str) -> CommandResult {
+  refusal(
+    1,
+    "--lost: {reason}. To keep a full trial, mark the lost plots unusable and lay it out again",
+  )
+}
+
+test "losing a variety's last plot under a treatment exits with 1" with scenarios {
+  with_tool(() => {
+    (watered, dry) = ("--lost 2,3 --lost 1,3", "--lost 4,3 --lost 5,3")
+    expect run_small_trial(dry)
+      == refused_loss("without row 4, column 3, PI-3 would have no dry plot")
+    for options in [watered, "{dry} {watered}", "{watered} --print csv"] {
+      expect run_small_trial(options)
+        == refused_loss("without row 1, column 3, PI-3 would have no watered plot")
+    }
+
+    expect run_small_trial("{dry} --lost 2,1").exit_code == 2
+  })
+}
+
+test "losing the last link between blocks exits with 1" with scenarios {
+  with_tool(() => {
+    expect run_small_trial("--lost 1,1 --lost 1,2 --lost 2,5 --lost 2,3")
+      == refused_loss("the watered blocks would no longer all be linked")
+    expect run_small_trial("--lost 4,1 --lost 4,2 --lost 4,5 --lost 5,3")
+      == refused_loss("the dry blocks would no longer all be linked")
+  })
+}
