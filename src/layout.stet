@@ -32,6 +32,8 @@ pub fn Layout.packets(self) -> List<Packet> {
 
   var packets = List<Packet>()
   for index, plot in @planned {
+    invariant packets.map(packet => packet.plot) == still_sown(@planned[..index], @lost)
+
     if not @lost.has(plot.at) { packets.push(Packet { number: index + 1, plot }) }
   }
 

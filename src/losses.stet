@@ -56,9 +56,20 @@ fn explain(whole: Layout, lost: Set<Position>, rule: BrokenRule) -> Refusal {
   :last_plot(last.at, whole.trial.varieties[last.variety].name, last.treatment)
 }
 
+spec fn Place.names(self, at: Position) -> Bool {
+  @row.value() == at.row + 1 and @column.value() == at.column + 1
+}
+
 pub fn give_up(whole: Layout, places: [Place]) -> Layout {
   claim if succeeds {
     result.trial == whole.trial and result.planned == whole.planned
+  }
+
+  // No plot that she names is kept, and no other is given up.
+  claim if succeeds {
+    every at: Position {
+      result.lost.has(at) == any place in places { place.names(at) }
+    }
   }
 
   planned = Set.of(whole.planned.map(plot => plot.at))
