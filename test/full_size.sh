@@ -1,6 +1,6 @@
 #!/bin/sh
 # Runs the built program on 200 varieties, as the spec describes, and then on five times as many,
-# with and without zones.
+# with and without zones and lost plots.
 set -eu
 
 fail() { echo "$1"; exit 1; }
@@ -147,7 +147,23 @@ awk -F, '
   }
   END { exit is_bad }' zones.txt zoned.csv
 
+# Gives up every plot that repeats a variety under a treatment, except for the first 100 varieties,
+# which keep the blocks linked.
+awk -F, 'NR > 1 && $7 > 100 && seen[$4, $8]++' zoned.csv > lost.csv
+[ "$(wc -l < lost.csv)" -gt 1000 ] || fail "too few plots are lost"
+set -- --zones zones.txt $(awk -F, '{ print "--lost", $2 "," $3 }' lost.csv | sort)
+lay_out "$@" --print csv > left.csv || fail "$(tail -n 1 warnings)"
+grep -vxFf lost.csv zoned.csv | cmp - left.csv
+lay_out "$@" > left
+withdrawn=$(cut -d, -f1 lost.csv | paste -sd, - | sed 's/,/, /g')
+grep -qxF "Packets withdrawn: $withdrawn" left || fail "the wrong packets are withdrawn"
+
+# These are the printouts with zones from before there was a --lost.
 make_trial 200
+awk '{ print NR <= 20 ? "AAAAAAAAAAAABBBBBBBBBBBBB" : "XXXXXXXXXXXXYYYYYYYYYYYYY" }' field.txt > zones.txt
+for part in everything csv zones; do lay_out --zones zones.txt --print "$part"; done > zoned
+[ "$(cksum < zoned)" = "3551402681 201636" ] || fail "a printout with zones has changed"
+
 if [ -c /dev/full ]; then
   code=0
   lay_out > /dev/full || code=$?
