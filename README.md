@@ -39,10 +39,12 @@ bottom, since blocks run along the rows. Spaces, blank lines and comments after 
 | `--references-per-block N` | 1 | Reference plots in each block, as seed and ground allow |
 | `--buffer N` | 1 | Rows left out on each side of the line between watered and dry ground |
 | `--plant-along` | `rows` | `rows` or `columns`. Planting starts at the top left, and turns after each pass. A buffer or spare row takes a pass, and a track doesn't |
+| `--lost ROW,COLUMN` | none | A plot to give up without moving the rest, as described below |
 | `--print` | `everything` | `map`, `labels` or `report` alone, `csv` for a mail merge or a field book, or `zones` |
 
-It exits with 1 if there's too little seed or ground for a trial or it doesn't fit its zones, 2 for a
-bad file or option, and 3 if it couldn't write the output. A closed pipe ends it quietly with 141.
+It exits with 1 if there's too little seed or ground for a trial, it doesn't fit its zones or it can't
+do without a lost plot, 2 for a bad file or option, and 3 if it couldn't write the output. A closed
+pipe ends it quietly with 141.
 
 ## Making each irrigation zone a replicate
 
@@ -80,12 +82,31 @@ by moving one plot at a time, which can stop short of the best. That's likeliest
 which may also leave a replicate unsown, or when references run out. If several run out, one may be
 shared unevenly.
 
+## Giving up a plot
+
+If a plot washes out after the packets are filled, don't mark it unusable, since that draws everything
+again. Add `--lost 2,5` to the command that made your layout, with the same files. That's row 2,
+column 5, as on the labels. Give it for each lost plot, in any order. One that's named twice counts once.
+
+The plot's packet is withdrawn from the labels and the CSV, and the map shows an `x` there. Every other
+packet reads as before, and the blocks' names and the layout code stay. The report and `--print zones`
+count only what's still sown, and the report says which packets to pull:
+
+    Packets withdrawn: 3, 15
+
+A place that had no packet is refused with exit code 2.
+
+**Some losses are refused,** with exit code 1 and the reason: those that would leave a variety with no
+watered or no dry plot, or leave a treatment's blocks unlinked. In the example, 101 of the 777 plots are
+a variety's only one under their treatment. To keep a full trial without such a plot, mark it unusable
+and lay the trial out again.
+
 ## Reading the output
 
 Print it in a fixed-width font. Each part carries a layout code, and parts from separate runs belong
 together if their codes match. The code covers the packets: what's in each, where it goes, its zone
 if any, and their order. It doesn't cover the unsown ground, the seed that's left or which varieties
-are references.
+are references. Nor does `--lost` change it, so give the same lost plots for each part that you print.
 
 The map shows each variety's number in your list, under its block:
 
@@ -111,6 +132,11 @@ program would stop if its search ever made a bad one.
   the other treatment's ground.
 - No plot is sown twice, and no block has a variety twice.
 - With zones, every block lies in one zone, and only a reference is sown twice in a zone.
+
+With `--lost`, that check runs again on what's still sown, and the loss is refused if it fails. It's
+**proved** that an accepted loss gives up just the plots that you name, and that the list of packets
+behind the labels and the CSV has just the others, each with its old number, plot, block and variety.
+Reading the option, refusing a place with no packet, the messages and the printing are only tested.
 
 How the text of your files is read is **proved** too. Opening them, and passing them and your options
 to the design, is only tested.
@@ -143,7 +169,9 @@ The rest is **only tested**:
 - **Seed and ground with zones.** On random trials with plenty of reference seed, the zones are even
   and no replicate is dropped. References take turns, and one short one is shared among roomy zones.
 - **Old maps.** Without zones, one trial's printouts are pinned to those from before that option.
+  With zones, one trial's are pinned to those from before `--lost`.
 - **The printouts.** The map, labels, CSV and seed table are read back on random trials, and with
   200 and 1,000 varieties. The balance figures are recounted in a plain way on small random trials.
+  Random trials are read back and recounted after losses too.
 - **The blocks' sizes and shapes, the planting order and the balance.** The balance comes from a
   search, and isn't always the best possible.
