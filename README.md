@@ -120,9 +120,9 @@ efficiency factors, which is 1 for complete blocks. Use it to compare options be
 
 ## What's proved, and what's tested
 
-These rules are **checked on every run**, before anything is printed. It's proved that no layout
-which breaks one can get past that check, and that it never refuses one which keeps them all. The
-program would stop if its search ever made a bad one.
+These rules are **checked on every run**, before anything is printed. It's proved that the check
+passes every layout that keeps them all, and no other. The program would stop if its search ever made
+a bad layout.
 
 - No variety is assigned more seed than its row of the list gives. That a repeated name is refused is
   only tested.
@@ -134,22 +134,24 @@ program would stop if its search ever made a bad one.
 - With zones, every block lies in one zone, and only a reference is sown twice in a zone.
 
 With `--lost`, that check runs again on what's still sown, and the loss is refused if it fails. It's
-**proved** that an accepted loss gives up just the plots that you name, and that the list of packets
-behind the labels and the CSV has just the others, each with its old number, plot, block and variety.
-Reading the option, refusing a place with no packet, the messages and the printing are only tested.
+**proved** that an accepted loss gives up just the plots that you name, and that every other packet
+keeps its number, plot, block and variety. Reading the option, refusing a place with no packet, the
+messages and the printouts, including the numbers after `Packets withdrawn`, are only tested. Nothing
+checks that your files and other options are the same as before, so compare the layout code with the
+one on your packets before you pull any.
 
-How the text of your files is read is **proved** too. Opening them, and passing them and your options
-to the design, is only tested.
+These rules for reading your files are **proved** too. Opening the files, and passing them and your
+options to the design, is only tested.
 
-- A drawing is refused only if it isn't a rectangle of the five marks, with nothing but plain spaces
-  between them, or has a lone CR inside a line. Otherwise, each plot is read as the mark in its place.
-- If a list is accepted, each row below the heading with anything in it gives one variety, in order,
-  with the name, seed count and reference that are under those titles. That a good list is accepted
-  and a bad one refused, the choice of its separator and the matching of its titles are only tested,
-  as are all the files' error messages.
+- The field's drawing is refused only if it isn't a rectangle of the five marks, with nothing but plain
+  spaces between them, or has a carriage return inside a line. Otherwise, each plot is read as the mark
+  in its place.
+- If the list of varieties is accepted, each filled row below the heading gives one variety, in order,
+  with that row's name, seed count and reference. Which lists are accepted, and how the separator and
+  the columns' titles are recognized, are only tested, as are all the files' error messages.
 - If a drawing of zones is accepted, any plot that has a zone is a W or a D, and its zone is the mark
-  drawn in its place. Which drawings are accepted, and the list of zones that's printed, are only
-  tested.
+  drawn in its place. That every W and D gets a zone, which drawings are accepted, and the list of
+  zones that's printed are only tested.
 
 The compiler ensures that the design reads no clock, file or outside randomness, so it depends only
 on your files, options and random seed. No proof says that the program can't crash or run forever.
