@@ -80,3 +80,49 @@ another variety with 20, and takes `--seeds-per-plot 1 --random-seed 1 --block-s
 Two more gaps are as NOTES.md has settled them. Six rows of three plots hold 14 varieties, but are
 refused with alleys between the rows. The names 007 and MAR12 reach the CSV as they are, where a
 spreadsheet may convert them.
+
+## 2027-01-08, again, at 6de5aad
+
+No new bug was found. Both bugs above still happen.
+
+### What was tried
+- 3,000 trials of 12 to 200 varieties on strips, checkerboards and circular fields, with and without
+  zones, against the rules for block sizes, references and replicates.
+- About 9,800 more, mostly in zones, for how each reference is shared among the blocks and zones.
+- 3,707 trials with just the seed that a known layout had used. None was refused.
+- 600 trials against builds from before `--zones` and before `--lost`. Every printout was the same.
+- 2,000 random seeds on one trial, with and without zones. Each gave a different map, and no plot
+  favored any of the non-reference varieties (chi-squared 1,538 and 1,558, where 1,530 is expected).
+- Designs whose best answer is known. Without zones, it found the balanced ones for 7, 9, 13 and 16
+  varieties. Its efficiency factor came within 0.01 of each square lattice tried, up to 196 varieties.
+- Blocks of 2 to 200, up to 999 replicates, 26 zones, and 40,000 plots with a buffer of 30. The slowest
+  took 8 s with 200 varieties, and 50 s with 1,000 in blocks of 100.
+- Files through pipes and a link, closed output, one processor, and names in other scripts.
+
+### More gaps, for the owner to decide
+- **A reference may have both its replicates in one zone, and none in another that has room.** One
+  failed valve would lose both. NOTES.md allows them "in any zone that's sown".
+
+      rows() { yes "$2" | head -n "$1"; }
+      { rows 13 WWWWW; rows 13 DDDDD; } > field.txt
+      { rows 7 AAAAA; rows 6 BBBBB; rows 8 CCCCC; rows 5 DDDDD; } > zones.txt
+      { echo variety,seeds,reference; seq -f R%g,2000,yes 5; seq -f V%g,400, 15; } > list.csv
+      tmp/main field.txt list.csv --zones zones.txt --seeds-per-plot 20 --random-seed 1 \
+        --block-size 6 --print report
+
+  R4 has both watered plots in A, and R2 both dry plots in C, each with 1,920 seeds left. B and D have
+  six spare plots each, and show 0 under `missing`, which doesn't count references. It's likeliest in
+  small trials with several references and zones of unequal size.
+- **A spare row at the very top takes no pass.** NOTES.md says so, but README.md says that planting
+  starts at the top left and a spare row takes a pass. Draw `.....WWWWW......` over three rows of 16 W
+  and four of 16 D, for 12 varieties with one a reference. Row 1 stays spare, and packet 1 is at row 2,
+  column 1. If she sows row 1's filler from the left first, she meets every row's packets backwards.
+- **Some lists are misread with no warning,** though they're valid CSV. With ditto marks typed in a
+  notes column, as in `B,4,,"` and then `C,4,,"`, variety C vanishes. A `Total,8,` row is sown as a
+  variety. `PI-1` is accepted twice if one has the hyphen U+2010, so its seed may be spent twice.
+- **The random seed doesn't always choose the zone,** though NOTES.md says it does where a variety
+  can't be in every zone. Take 200 varieties in two roomy zones per treatment, where one of the three
+  references and one other variety have just two packets. On random seeds 1 to 100, that reference
+  was always in B and C. The other was always in A and C, as "earlier letters take the odd plots" asks.
+- **Two short references may each miss a zone,** as README.md warns. In those zones, with just two
+  references of four packets each, one goes to A, C and D, and the other to A, B and D.
