@@ -510,3 +510,28 @@ test "losing the last link between blocks exits with 1" with scenarios {
       == refused_loss("the dry blocks would no longer all be linked")
   })
 }
+
+// Lays out a list on a field with ten plots under each treatment.
+fn run_list(rows: Str, options: Str = "") -> CommandResult {
+  write_file("field.txt", "WWWWW\nWWWWW\n.....\nDDDDD\nDDDDD\n")
+  write_file("zones.txt", "AAAAA\nBBBBB\n.....\nCCCCC\nDDDDD\n")
+  write_file("list.csv", rows)
+  run_command("field.txt list.csv --seeds-per-plot 1 --random-seed 1 {options}")
+}
+
+test "ditto marks that would swallow a variety exit with 2" with scenarios {
+  with_tool(() => {
+    run = run_list("variety,seeds,reference,notes\nA,4,,from Niger\nB,4,,\"\nC,4,,\"\nD,4,,\n")
+    expect run.exit_code == 2 and run.stdout == ""
+    expect run.stderr.contains("list.csv: line 3: ") and run.stderr.contains("quote mark")
+  })
+}
+
+test "a note may have a line break or a quote mark, and a dash isn't a space" with scenarios {
+  with_tool(() => {
+    rows = "variety,seeds,reference,notes\nPI-1,4,,\"from Niger,\nearly, tall\"\n"
+      + "PI\u{2010}2,4,,\"12\"\" tall\"\nPI 1,4,,\nPI1,4,,\n"
+    expect run_list(rows, "--zones zones.txt --print zones")
+      == zone_table("A,watered,0,4,0,1 B,watered,0,4,0,1 C,dry,0,4,0,1 D,dry,0,4,0,1")
+  })
+}
