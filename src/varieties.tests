@@ -151,3 +151,30 @@ test "any list reads back however it's saved, and a bad last row is found by its
     problem: :repeated_name,
   }
 }
+
+test "however quote marks stray into the rows, they're refused or no variety is lost" (seed: Int) {
+  var rng = random.new(seed), columns: List<Text> = ["variety", "seeds", "reference", "notes"]
+  if rng.chance(0.5) { columns.push("origin") }
+  rng.shuffle(edit columns)
+  separator = one_of([",", ";", "\t", "|"], edit rng)
+  listed = List.filled_by(rng.between(1, 6), index => Variety { name: "v{index}", seeds: 4 })
+  rows = listed.map(variety => columns.map(column => match column {
+    "variety" => variety.name
+    "seeds" => "{variety.seeds}"
+    else => ""
+  }))
+
+  for _ in 0..50 {
+    var typed = copy rows
+    likeliest = rng.below(columns.size)
+    for _ in 0..rng.between(1, 4) {
+      column = if rng.chance(0.8) { likeliest } else { rng.below(columns.size) }
+      edit cell = typed[rng.below(typed.size)][column]
+      cell = one_of(["\"", "\"{cell}", "{cell}\""], edit rng)
+    }
+
+    lines = ([columns] + typed).map(cells => cells.join(separator))
+    varieties = parse(lines.join(one_of(["\n", "\r\n"], edit rng))) catch _ { continue }
+    expect varieties.size == listed.size
+  }
+}
