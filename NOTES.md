@@ -18,11 +18,13 @@
 6. The same files, options and random seed give me the same map.
 7. The map, the labels and the report all describe the same layout.
 8. With zones, every block lies in one zone, and only a reference is ever sown twice in a zone.
-9. Without `--zones`, every printout is exactly what it was before there was such an option.
+9. Without `--zones`, every printout is exactly what it was before there was such an option, for any
+   list that's still accepted.
 10. No printout has a packet for a lost plot, and no other packet ever changes its number, plot, block
     or variety.
 11. Without `--lost`, every printout is exactly what it was before there was such an option, with or
     without zones.
+12. No variety drops out of my list without a word.
 
 ## Other rules that a user would notice
 - The student chooses which ground is watered. The command randomizes varieties, and never that.
@@ -64,6 +66,8 @@
   treatments counts toward its width.
 - Names that differ only in case, in invisible characters, in spaces at their ends, or in the kind or
   number of spaces between their words are the same variety, and are refused.
+- The limit on a row that runs over several lines counts the separators inside its quotes too. The
+  heading's are just those between its titles, and the heading is held to the limit as well.
 - In all the files, lines end in LF or CR LF. A lone CR between two rows is refused.
 - The list's order is part of the input, so sorting it differently gives another map.
 - In the CSV output, a name that a spreadsheet would run as a formula gets a `'` in front.

@@ -29,6 +29,11 @@ bottom, since blocks run along the rows. Spaces, blank lines and comments after 
     PI-001,132,
     PI-002,65,no
 
+Don't type `"` as a ditto mark, since CSV reads all that's between two of them as one cell. A note in
+quotes may have line breaks, but its row is refused if two of the row's lines each hold at least as many
+separators (here, commas) as the heading. A line with fewer is taken for part of the note, so a row
+that lacks some of its cells could still be lost between two ditto marks.
+
 | Option | Default | Meaning |
 |-|-|-|
 | `--seeds-per-plot N` | required | How many seeds go in each packet |

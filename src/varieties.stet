@@ -12,6 +12,7 @@ pub table Problem | message: LogLine {
   repeated_name   | "this variety is already in the list"
   bad_seeds       | "seeds must be a whole number, 0 or more, written with digits only"
   bad_reference   | "reference must be yes, no or empty"
+  joined_rows     | "a quote mark joins this row to another below it. If it's a ditto mark, write the words out"
 }
 
 pub data ListError { line: Int, problem: Problem }
@@ -93,16 +94,28 @@ fn parse_variety(row: [Text], columns: Columns, line: Size) -> Variety {
 
 data Row { line: Size, cells: List<Text> }
 
+// Whether two of the row's lines could each be a row, as when one ditto mark opens a quoted cell
+// and the next one closes it.
+fn joins_rows(cells: [Text], separator: csv.Separator, column_count: Size) -> Bool {
+  lines = cells.join("{Char(separator)}").lines()
+  lines.count(line => line.split(separator).count() >= column_count) >= 2
+}
+
 // A named_reader would refuse two of the other columns for having the same title.
 fn read_rows(text: Str, separator: csv.Separator) -> List<Row> {
   spec table = csv.table_of(csv.without_bom(text, true), separator)
   claim if succeeds { csv.has_same_cells(result.map(row => row.cells), table) }
 
-  var reader = csv.reader(text, separator), rows = List<Row>()
+  var reader = csv.reader(text, separator), rows = List<Row>(), column_count: Size? = none
   while reader.next() {
     invariant rows.size <= table.size
       and table[rows.size..] == csv.table_of(reader.remaining(), separator)
     invariant csv.has_same_cells(rows.map(row => row.cells), table[..rows.size])
+
+    if column_count is none and not is_blank(reader.row) { column_count = reader.row.size }
+    if column_count is some(count) and joins_rows(reader.row, separator, count) {
+      fail ListError { line: reader.line, problem: :joined_rows }
+    }
 
     rows.push(Row { line: reader.line, cells: reader.row })
   }

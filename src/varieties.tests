@@ -81,6 +81,30 @@ test "the heading is found despite a no-break space, or commas in a list that ha
   expect parse(text) == [Variety { name: "a", seeds: 4 }]
 }
 
+test "rows that quote marks join are refused by their first line, before what follows from that" {
+  with_notes = "variety,seeds,reference,\"origin, year\"\na,4,,\"two\nlines\"\n"
+  rows = each(
+    "b,4,,\"\nc,4,,\"",
+    "b,4,,\"\n\nc,4,,\nd,4,,\"",
+    "b,4,,\"\nc,4,,\"\nd,4,,\"",
+    "b,4,\",\nc,4,,\"",
+    "b,4,,\"from Niger\nearly, tall, red, sweet\"",
+  )
+  expect parse(with_notes + rows) fails ListError { line: 4, problem: :joined_rows }
+  expect parse("\nvariety,seeds,reference,\"\na,4,,\"\nb,4,,") fails ListError {
+    line: 2,
+    problem: :joined_rows,
+  }
+}
+
+test "a note is accepted if just one of its lines has as many separators as the heading" {
+  text = each(
+    "variety,seeds,reference,notes\na,4,,\"1,2,3,4\n1,2,3\n1;2;3;4\"",
+    "notes;variety;seeds;reference\n\"1;2;3\n1,2,3,4\n\";a;4;",
+  )
+  expect parse(text) == [Variety { name: "a", seeds: 4 }]
+}
+
 fn draw_variety(number: Int, edit rng: random.Rng) -> Variety {
   stem = one_of(["", "PI-", "Añil, ", "a;b|", "\"Oro\" ", "越光", "#", "=", "yes "], edit rng)
   Variety {
@@ -175,6 +199,9 @@ test "however quote marks stray into the rows, they're refused or no variety is 
 
     lines = ([columns] + typed).map(cells => cells.join(separator))
     varieties = parse(lines.join(one_of(["\n", "\r\n"], edit rng))) catch _ { continue }
-    expect varieties.size == listed.size
+    for variety in listed {
+      is_named = lines.any(line => line.contains(variety.name))
+      expect varieties.any(each => each.name.contains(variety.name)) == is_named
+    }
   }
 }
