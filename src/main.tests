@@ -535,3 +535,10 @@ test "a note may have a line break or a quote mark, and a dash isn't a space" wi
       == zone_table("A,watered,0,4,0,1 B,watered,0,4,0,1 C,dry,0,4,0,1 D,dry,0,4,0,1")
   })
 }
+
+test "a name that's pasted again with another hyphen exits with 2" with scenarios {
+  with_tool(() => {
+    expect run_list("variety,seeds,reference\nPI-1,4,\nB,4,\nPI\u{2010}1,4,\n")
+      == refusal(2, "list.csv: line 4: this variety is already in the list")
+  })
+}
