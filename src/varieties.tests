@@ -52,6 +52,17 @@ test "no space or invisible character in Unicode makes a name, or tells two apar
   }
 }
 
+test "no kind of dash tells two names apart, and each name is kept as it was typed" {
+  dashes = "-\u{2010}\u{2011}\u{2012}\u{2013}\u{2014}\u{2015}\u{2212}".char_list()
+  (one, another) = (each(dashes), each(dashes))
+  names: List<Text> = ["PI{one}1{another}b", "PI{one}{another}1-b", "PI 1 b", "PI_1_b", "PI1b"]
+  text = heading + names.map(name => "{name},4,\n").join("")
+  expect parse(text).map(variety => variety.name) == names
+
+  again = each("PI{another}1{one}b", " pi{another}\u{200b}1-B")
+  expect parse(text + "{again},4,") fails ListError { line: 7, problem: :repeated_name }
+}
+
 test "a seed count is never guessed" {
   seeds = each("", "-1", "2.5", "1 200", "lots", "9000000000000000000", "99999999999999999999")
   expect parse(heading + "a,{seeds},") fails ListError { line: 2, problem: :bad_seeds }
