@@ -64,8 +64,9 @@
   a track, takes no pass.
 - The buffer counts diagonals, and counts from a treatment's unusable spots too. A track between the
   treatments counts toward its width.
-- Names that differ only in case, in invisible characters, in spaces at their ends, or in the kind or
-  number of spaces between their words are the same variety, and are refused.
+- Names that differ only in case, in invisible characters, in spaces at their ends, in the kind or
+  number of spaces between their words, or in the kind of dash (`-`, U+2010 to U+2015, or U+2212) are
+  the same variety, and are refused. Names print as they were typed.
 - The limit on a row that runs over several lines counts the separators inside its quotes too. The
   heading's are just those between its titles, and the heading is held to the limit as well.
 - In all the files, lines end in LF or CR LF. A lone CR between two rows is refused.

@@ -62,10 +62,18 @@ fn find_column(heading: [Text], title: Str, line: Size) -> Size {
     else fail ListError { line, problem: :missing_column }
 }
 
-// Names are compared by this, since pasted text brings odd spaces and invisible characters with it.
+// Pasted text brings odd spaces and invisible characters with it.
 fn visible_part(name: Str) -> Text {
   visible = Text.from_chars(name.char_list().filter(c => not unicode.is_default_ignorable(c)))
   unicode.words(visible).join(" ")
+}
+
+fn is_dash(c: Char) -> Bool { c is '-' | '\u{2010}'..='\u{2015}' | '\u{2212}' }
+
+// Two names are the same variety if they have the same key.
+fn variety_key(name: Str) -> Text {
+  marks = visible_part(name).char_list().map(c => if is_dash(c) { '-' } else { c })
+  unicode.name_key(Text.from_chars(marks))
 }
 
 spec fn says(row: [Text], columns: Columns, variety: Variety) -> Bool {
@@ -155,9 +163,7 @@ fn parse_rows(heading: Row, rows: [Row]) -> List<Variety> {
     }
 
     variety = parse_variety(row.cells, columns, line)
-    if not names.add(unicode.name_key(visible_part(variety.name))) {
-      fail ListError { line, problem: :repeated_name }
-    }
+    if not names.add(variety_key(variety.name)) { fail ListError { line, problem: :repeated_name } }
 
     varieties.push(variety)
   }
