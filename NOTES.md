@@ -1,11 +1,7 @@
 # Notes
 
 ## Open questions about the spec
-- **What if a lost plot is a variety's last under a treatment, or the last link between blocks?** The
-  ticket for `--lost` doesn't say, and withdrawing that packet would break rule 2 or 3. We keep the
-  rules: the command says why, prints nothing and exits with 1, as for too little ground. It does so
-  even if all of the variety's plots are lost. The alternative is to print with a warning, which
-  needs those rules relaxed, and a meaning for the report's figures when blocks aren't linked.
+None.
 
 ## Rules that must always hold
 1. I'm never asked to sow more seed of a variety than I have.
@@ -70,6 +66,7 @@
 - The limit on a row that runs over several lines counts the separators inside its quotes too. The
   heading's are just those between its titles, and the heading is held to the limit as well.
 - In all the files, lines end in LF or CR LF. A lone CR between two rows is refused.
+- Every filled row is a variety, even one named `Total`.
 - The list's order is part of the input, so sorting it differently gives another map.
 - In the CSV output, a name that a spreadsheet would run as a formula gets a `'` in front.
 - The CSV output starts with a byte-order mark if any name in it isn't ASCII.
@@ -84,7 +81,7 @@ With `--zones`:
   and links allow. Earlier letters take the odd plots. No replicate is dropped just to even them.
 - Evening the zones may cost a linking packet, if the seed is there. Four varieties with one replicate
   go three and two into two zones, with one repeated as the link.
-- Where a variety can't be in every zone, the random seed chooses which.
+- The random seed chooses a variety's zone only where the other rules leave a choice.
 - References take turns within each zone, and one that's short of seed is shared among the zones.
   It may skip a turn in one zone to keep a packet for another.
 - References get their `--replicates` too, in any zone that's sown, even if that takes another block.
@@ -96,6 +93,8 @@ With `--zones`:
 With `--lost`:
 - The rules that must always hold are judged on what's still sown, with all the lost plots taken
   together. So a whole block may be given up, even if its linking plot alone may not.
+- A loss that takes a variety's last plot under a treatment, or the last link, is refused with exit
+  code 1. That's so even if all of the variety's plots are lost.
 - The value has no spaces. A row or column of 0 or less is off the field.
 - A trial that can't be laid out exits with 1, whatever places are named. Otherwise, the first place
   with no packet is refused before any loss is judged.
