@@ -30,11 +30,16 @@ pub fn trial_of(drawing: Str, reference_seeds: [Size], other_seeds: [Size]) -> T
   Trial { field: field.parse(drawing.replace("/", "\n")), buffer: 1, varieties, seeds_per_plot: 1 }
 }
 
-// The drawing is of the zones. Those from A to M are watered, and the rest are dry.
-pub fn zoned_trial(drawing: Str, reference_seeds: [Size], other_seeds: [Size]) -> Trial {
-  marks = drawing.char_list()
+// The field for a drawing of zones. Those from A to M are watered, and the rest are dry.
+pub fn ground_under(letters: Str) -> Text {
+  marks = letters.char_list()
     .map(mark => if mark is '.' | '/' { mark } else if mark <= 'M' { 'W' } else { 'D' })
-  trial = trial_of(Text.from_chars(marks), reference_seeds, other_seeds)
+  Text.from_chars(marks)
+}
+
+// The drawing is of the zones.
+pub fn zoned_trial(drawing: Str, reference_seeds: [Size], other_seeds: [Size]) -> Trial {
+  trial = trial_of(ground_under(drawing), reference_seeds, other_seeds)
   Trial { ..trial, zones: zones.parse(drawing.replace("/", "\n"), trial.field) }
 }
 

@@ -1,6 +1,7 @@
 // These tests run the real main on a simulated machine.
 import csv
 import server/scenarios { CommandResult, run_command, write_file }
+import ./examples { ground_under }
 import ./printouts { cut_out }
 
 const drawing = "WWWWW\nWWwWW\nWWWWW\nDDDDD\nDDDDD\nDDDDD\n"
@@ -540,5 +541,37 @@ test "a name that's pasted again with another hyphen exits with 2" with scenario
   with_tool(() => {
     expect run_list("variety,seeds,reference\nPI-1,4,\nB,4,\nPI\u{2010}1,4,\n")
       == refusal(2, "list.csv: line 4: this variety is already in the list")
+  })
+}
+
+// Slashes separate the drawings' rows.
+fn write_zoned_trial(ground: Str, letters: Str, reference_seeds: [Int], other_seeds: [Int]) {
+  var rows = "variety,seeds,reference\n"
+  for index, seeds in reference_seeds { rows.add("R{index + 1},{seeds},yes\n") }
+  for index, seeds in other_seeds { rows.add("V{index + 1},{seeds},\n") }
+  write_file("list.csv", rows)
+  write_file("field.txt", ground.replace("/", "\n"))
+  write_file("zones.txt", letters.replace("/", "\n"))
+}
+
+const zoned = "field.txt list.csv --zones zones.txt --random-seed 1"
+
+test "replicates give way when a zoned trial's references run out" with scenarios {
+  with_tool(() => {
+    ground = "WWDD/WWdD/WWdD/WWDD/WWDD/WWDd/WWDD/WWdD/WWDD"
+    write_zoned_trial(ground, "AANN/".repeat(3) + "EERR/".repeat(5) + "IIVV", [4, 4], [4])
+    command = "{zoned} --seeds-per-plot 1 --replicates 3"
+    expect run_command(command).stdout.starts_with("FIELD MAP")
+    expect run_command("{command} --lost 9,1")
+      == refusal(2, "--lost: no packet was meant for row 9, column 1")
+  })
+}
+
+test "replicates give way when references run out in blocks of two" with scenarios {
+  with_tool(() => {
+    letters = "AAAAABCDD/".repeat(3) + "NNNNNOPQQ/".repeat(3)
+    write_zoned_trial(ground_under(letters), letters, [5, 7, 500], [20])
+    options = "--seeds-per-plot 1 --block-size 2 --replicates 4 --references-per-block 2"
+    expect run_command("{zoned} {options}").stdout.starts_with("FIELD MAP")
   })
 }
