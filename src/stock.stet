@@ -27,6 +27,7 @@ pub fn Stock.packets_left(self, variety: Size) -> Int {
 
 pub fn Stock.assign(edit self, variety: Size, treatment: Treatment) {
   require @packets_left(variety) > 0
+  proved require @packets_left(variety) > 0
 
   @accounts[variety].plots[Int(treatment)] += 1
 }
