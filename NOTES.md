@@ -21,6 +21,7 @@ None.
 11. Without `--lost`, every printout is exactly what it was before there was such an option, with or
     without zones.
 12. No variety drops out of my list without a word.
+13. Any valid input gets a layout or a plain refusal, never a crash.
 
 ## Other rules that a user would notice
 - The student chooses which ground is watered. The command randomizes varieties, and never that.

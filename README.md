@@ -159,7 +159,8 @@ options to the design, is only tested.
   zones that's printed are only tested.
 
 The compiler ensures that the design reads no clock, file or outside randomness, so it depends only
-on your files, options and random seed. No proof says that the program can't crash or run forever.
+on your files, options and random seed. It's **proved** that the search never stops by asking for a
+packet that isn't there. No proof says that the program can't crash in another way, or run forever.
 
 The rest is **only tested**:
 

@@ -24,6 +24,7 @@ fn Planner.add_reference(edit self, treatment: Treatment, zone: Size, coming: Si
 }
 
 fn Planner.try_add(edit self, treatment: Treatment, variety: Size, zone: Size) -> Bool {
+  if @plan.stock.packets_left(variety) == 0 { return false }
   @plan.spreads[Int(treatment)] =
     @plan.spread(treatment).with_repeat(variety, zone) else return false
   @plan.stock.assign(variety, treatment)
