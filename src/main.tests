@@ -575,3 +575,46 @@ test "replicates give way when references run out in blocks of two" with scenari
     expect run_command("{zoned} {options}").stdout.starts_with("FIELD MAP")
   })
 }
+
+// Each treatment has this many rows, split into two zones, and each of the others has 400 seeds.
+fn run_side_by_side(
+  rows: Size,
+  widths: (Size, Size),
+  between: Str,
+  reference_seeds: [Int],
+  others: Size,
+  options: Str,
+) -> CommandResult {
+  watered = "A".repeat(widths.0) + "B".repeat(widths.1) + "/"
+  dry = watered.replace("A", "P").replace("B", "Q")
+  letters = watered.repeat(rows) + between + "/" + dry.repeat(rows)
+  write_zoned_trial(ground_under(letters), letters, reference_seeds, List.filled(others, 400))
+  run_command("{zoned} --seeds-per-plot 20 {options}")
+}
+
+test "a smaller zone keeps its references, though the zones could be more even" with scenarios {
+  with_tool(() => {
+    (track, options) = (".".repeat(24), "--references-per-block 2 --print zones")
+
+    // The second list has just the seed for these plots.
+    for seeds in [[2000, 2000, 2000], [160, 140, 140]] {
+      expect run_side_by_side(2, (8, 16), track, seeds, 37, options)
+        == zone_table("A,watered,3,13,24,0 B,watered,8,24,13,0 P,dry,3,13,24,0 Q,dry,8,24,13,0")
+    }
+
+    expect run_side_by_side(11, (8, 16), track, [20000, 20000, 20000], 199, options) == zone_table(
+      "A,watered,21,67,132,0 B,watered,44,132,67,0 P,dry,21,67,132,0 Q,dry,44,132,67,0"
+    )
+  })
+}
+
+test "all but one block of each treatment has two references, on ground that's one plot short"
+    with scenarios {
+  with_tool(() => {
+    options = "--references-per-block 2 --print report"
+    run = run_side_by_side(12, (10, 14), "", [20000, 20000, 20000], 197, options)
+    rows = run.stdout.lines().map(line => line.words().list().join(" "))
+    expect rows.filter(row => row.starts_with("with "))
+      == ["with 1 reference 1 1", "with 2 references 32 32", "with 1 plot 197 197"]
+  })
+}
