@@ -76,6 +76,25 @@ pub fn zoned_trial(edit rng: random.Rng) -> Trial {
   Trial { ..trial, zones: zones.parse(drawing, trial.field) }
 }
 
+// Each treatment is one row of unequal zones. The ground is often too little for every reference and
+// replicate, and each reference has from `least_packets` to four times as many.
+pub fn tight_trial(least_packets: Size, edit rng: random.Rng) -> Trial {
+  references = List.filled_by(rng.between(1, 5), _ => Size(rng.between(1, 4) * least_packets))
+  others = List.filled_by(rng.between(4, 30), _ => Size(rng.between(2, 6)))
+  var drawing = ""
+  for letters in ["ABCD", "PQRS"] {
+    plots = (references.size + others.size) * rng.between(12, 24) / 10
+    weights = List.filled_by(rng.between(2, 4), _ => rng.between(1, 6))
+    for zone, weight in weights {
+      drawing.add(letters[zone..][..1].repeat((plots * weight).ceil_div(weights.sum())))
+    }
+
+    drawing.add(".")
+  }
+
+  examples.zoned_trial(drawing, references, others)
+}
+
 pub fn wishes(edit rng: random.Rng) -> Wishes {
   Wishes {
     block_size: rng.between(2, 9),
