@@ -19,9 +19,10 @@ None.
 10. No printout has a packet for a lost plot, and no other packet ever changes its number, plot, block
     or variety.
 11. Without `--lost`, every printout is exactly what it was before there was such an option, with or
-    without zones.
+    without zones. A zoned map may differ only as far as the rules below for references need.
 12. No variety drops out of my list without a word.
 13. Any valid input gets a layout or a plain refusal, never a crash.
+14. While the references have the seed, no block goes without one just to make the zones even.
 
 ## Other rules that a user would notice
 - The student chooses which ground is watered. The command randomizes varieties, and never that.
@@ -78,8 +79,12 @@ With `--zones`:
 - A block may step over up to two plots of another zone, as over a rock.
 - A variety that isn't a reference gets at most one plot in a zone, even as a link. Within that limit,
   seed and ground are spent in the order above. Links may pass through the treatment's other zones.
-- A treatment's zones get equal numbers of non-reference plots, within one, as far as ground, blocks
-  and links allow. Earlier letters take the odd plots. No replicate is dropped just to even them.
+- References come before even zones and before replicates. While they have the seed, a block that's
+  short of references never has two fewer than another block of its treatment, as far as links allow.
+  A block isn't short if it has a reference in every plot but one.
+- Within that, a treatment's zones get equal numbers of non-reference plots, within one, as far as
+  ground, blocks and links allow. Earlier letters take the odd plots. No replicate is dropped just to
+  even them.
 - Evening the zones may cost a linking packet, if the seed is there. Four varieties with one replicate
   go three and two into two zones, with one repeated as the link.
 - The random seed chooses a variety's zone only where the other rules leave a choice.

@@ -76,8 +76,8 @@ pub fn zoned_trial(edit rng: random.Rng) -> Trial {
   Trial { ..trial, zones: zones.parse(drawing, trial.field) }
 }
 
-// Each treatment is one row of unequal zones. The ground is often too little for every reference and
-// replicate, and each reference has from `least_packets` to four times as many.
+// Each treatment is one row of unequal zones. The ground is often too little for every reference
+// and replicate, and each reference has from `least_packets` to four times as many.
 pub fn tight_trial(least_packets: Size, edit rng: random.Rng) -> Trial {
   references = List.filled_by(rng.between(1, 5), _ => Size(rng.between(1, 4) * least_packets))
   others = List.filled_by(rng.between(4, 30), _ => Size(rng.between(2, 6)))

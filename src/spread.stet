@@ -63,6 +63,23 @@ pub fn Share.lacks_reference(self, coming: Size) -> Bool {
   @references < @site.references_wanted(plots, @references_per_block)
 }
 
+// The references that one block will have, and those that it should have.
+pub data Quota { has: Int, wants: Int }
+
+// The search for balance spreads a zone's references evenly over its blocks, and gives one a
+// block's last plot only if it has to.
+pub fn Share.quotas(self) -> List<Quota> {
+  var quotas = List<Quota>(), places = List<(Bool, Int, Size)>()
+  for block, size in @block_sizes() {
+    quotas.push(Quota { has: 0, wants: min(@references_per_block, size - 1) })
+    for place in 1..=size { places.push((place == size, place, block)) }
+  }
+
+  places.sort()
+  for (_, _, block) in places[..@references] { quotas[block].has += 1 }
+  quotas
+}
+
 // The shares are in letter order.
 pub type Spread { pub readonly shares: List<Share>, is_reference: List<Bool> }
 
@@ -90,6 +107,16 @@ pub fn Spread.zones_by<K: Ordered>(self, key: fn(Size, Share) -> K) -> List<Size
   var zones = List.filled_by(@shares.size, zone => Size(zone))
   zones.sort_with((a, b) => keys[a] < keys[b])
   zones
+}
+
+fn Spread.quotas(self) -> List<Quota> { @shares.flat_map(share => share.quotas()) }
+
+// How many more references it would take for no block that's short of them to have two fewer than
+// another block.
+pub fn Spread.lag(self) -> Int {
+  quotas = @quotas()
+  most = quotas.map(quota => quota.has).max() else 0
+  quotas.sum(quota => max(min(quota.wants, most - 1) - quota.has, 0))
 }
 
 pub fn Spread.limit_plots(edit self, zone: Size, limit: Int) {

@@ -37,3 +37,12 @@ test "other varieties make way for a repeat, even through a third zone" {
   expect sown(drawing, "12 013 02").with_repeat(1, 0) == sown(drawing, "123 012 01")
   expect sown(drawing, "12 12 12").with_repeat(1, 0) is none
 }
+
+test "a block lags if it's short of references and another has two more" {
+  drawing = "AAAAAAAAABBBBBB"
+  expect sown(drawing, "01 023").lag() == 0
+  expect sown(drawing, "01 2345").lag() == 0
+  expect sown(drawing, "0001 23").lag() == 1
+  expect sown(drawing, "0001 2345").lag() == 2
+  expect sown(drawing, "0001 02").lag() == 0
+}

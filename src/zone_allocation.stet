@@ -114,6 +114,10 @@ fn Planner.try_both_moves(edit self, treatment: Treatment, move: Move, its_move:
   moved = @plan.spread(treatment).with_both_moves(move, reference, its_move) else return false
   was_short = @plan.spread(treatment).shares[move.to].lacks_reference(coming: 0)
   if moved.shares[move.to].lacks_reference(coming: 0) and not was_short { return false }
+  if @plan.has_seed_for_blocks(treatment) and moved.lag() > @plan.spread(treatment).lag() {
+    return false
+  }
+
   @plan.spreads[Int(treatment)] = moved
   true
 }

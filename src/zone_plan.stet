@@ -29,6 +29,12 @@ pub fn ZonePlan.has_reference_seed(self) -> Bool {
   @references.any(variety => @stock.packets_left(variety) > 0)
 }
 
+// Blocks may lag once the references have run out, with fewer plots than the treatment has blocks.
+pub fn ZonePlan.has_seed_for_blocks(self, treatment: Treatment) -> Bool {
+  @has_reference_seed()
+    or @spread(treatment).shares.sum(share => share.references - share.block_count()) >= 0
+}
+
 // Whether it would take all of the reference's seed for the zones that are behind this one to catch
 // up.
 fn ZonePlan.is_owed_elsewhere(self, reference: Size, treatment: Treatment, zone: Size) -> Bool {
