@@ -14,23 +14,6 @@ import ./zones { Zones }
 
 type Planner { plan: ZonePlan }
 
-// Adds a reference if the zone's blocks would be short of them once `coming` more plots are sown.
-fn Planner.add_reference(edit self, treatment: Treatment, zone: Size, coming: Size) -> Bool {
-  share = @plan.spread(treatment).shares[zone]
-  if share.is_full() { return false }
-  share.lacks_reference(coming)
-    and @plan.references_in_turn(treatment, zone).first() is some(variety)
-    and @try_add(treatment, variety, zone)
-}
-
-fn Planner.try_add(edit self, treatment: Treatment, variety: Size, zone: Size) -> Bool {
-  if @plan.stock.packets_left(variety) == 0 { return false }
-  @plan.spreads[Int(treatment)] =
-    @plan.spread(treatment).with_repeat(variety, zone) else return false
-  @plan.stock.assign(variety, treatment)
-  true
-}
-
 // A reference only joins a zone that's sown already, and doesn't jump its turn there.
 fn Planner.zones_for_reference(self, treatment: Treatment, variety: Size) -> List<Size> {
   spread = @plan.spread(treatment)
@@ -48,7 +31,7 @@ Planner is Spender {
 
   fn add_missing_reference(edit self, treatment: Treatment) -> Bool {
     for zone in @plan.spread(treatment).zones_by((_, share) => share.references) {
-      if @add_reference(treatment, zone, coming: 0) { return true }
+      if @plan.add_reference(treatment, zone, coming: 0) { return true }
     }
 
     false
@@ -64,12 +47,12 @@ Planner is Spender {
     for zone in zones {
       // If this plot would open a block, that block's references come before it.
       var attempt = copy self
-      while attempt.add_reference(treatment, zone, coming: 1) {}
+      while attempt.plan.add_reference(treatment, zone, coming: 1) {}
 
       share = attempt.plan.spread(treatment).shares[zone]
       if share.is_full() and share.lacks_reference(coming: 0) { continue }
       if attempt.plan.stock.plots(variety, treatment) >= round
-          or attempt.try_add(treatment, variety, zone) {
+          or attempt.plan.try_add(treatment, variety, zone) {
         @plan = take attempt.plan
         return
       }
@@ -96,7 +79,7 @@ fn Planner.spend_the_rest(take self, included: [Size], replicates: Int) -> Plann
 // Moves a plot to another zone, and adds any references that it needs there.
 fn Planner.try_move(edit self, treatment: Treatment, move: Move) -> Bool {
   var attempt = copy self
-  while attempt.add_reference(treatment, move.to, coming: 1) {}
+  while attempt.plan.add_reference(treatment, move.to, coming: 1) {}
 
   moved = attempt.plan.spread(treatment).with_move(move) else return false
   @plan = take attempt.plan

@@ -67,6 +67,22 @@ pub fn ZonePlan.has_turn(self, reference: Size, treatment: Treatment, zone: Size
   @references.all(other => counts[other] >= counts[reference] or @stock.packets_left(other) == 0)
 }
 
+// Adds a reference if the zone's blocks would be short of them once `coming` more plots are sown.
+pub fn ZonePlan.add_reference(edit self, treatment: Treatment, zone: Size, coming: Size) -> Bool {
+  share = @spread(treatment).shares[zone]
+  if share.is_full() { return false }
+  share.lacks_reference(coming)
+    and @references_in_turn(treatment, zone).first() is some(variety)
+    and @try_add(treatment, variety, zone)
+}
+
+pub fn ZonePlan.try_add(edit self, treatment: Treatment, variety: Size, zone: Size) -> Bool {
+  if @stock.packets_left(variety) == 0 { return false }
+  @spreads[Int(treatment)] = @spread(treatment).with_repeat(variety, zone) else return false
+  @stock.assign(variety, treatment)
+  true
+}
+
 // Gives a reference a turn that it missed, as when it waited for a zone that never needed it.
 // Returns false if none has the seed for that.
 pub fn ZonePlan.make_up_a_turn(edit self) -> Bool {
