@@ -1,7 +1,9 @@
 # Notes
 
 ## Open questions about the spec
-None.
+- **When do references "have the seed"?** The rule that keeps their plots even among the blocks holds
+  only then. We take it to hold while any reference has a packet left, or a treatment has at least as
+  many reference plots as blocks. With fewer, a block may have two and another none, as in older maps.
 
 ## Rules that must always hold
 1. I'm never asked to sow more seed of a variety than I have.
@@ -82,6 +84,8 @@ With `--zones`:
 - References come before even zones and before replicates. While they have the seed, a block that's
   short of references never has two fewer than another block of its treatment, as far as links allow.
   A block isn't short if it has a reference in every plot but one.
+- To give a block a reference that it's short of, another plot moves to spare ground. Failing that, a
+  replicate is dropped, from the variety that has the most plots and then the least seed.
 - Within that, a treatment's zones get equal numbers of non-reference plots, within one, as far as
   ground, blocks and links allow. Earlier letters take the odd plots. No replicate is dropped just to
   even them.

@@ -64,11 +64,11 @@ pub fn Share.lacks_reference(self, coming: Size) -> Bool {
 }
 
 // The references that one block will have, and those that it should have.
-pub data Quota { has: Int, wants: Int }
+data Quota { has: Int, wants: Int }
 
 // The search for balance spreads a zone's references evenly over its blocks, and gives one a
 // block's last plot only if it has to.
-pub fn Share.quotas(self) -> List<Quota> {
+fn Share.quotas(self) -> List<Quota> {
   var quotas = List<Quota>(), places = List<(Bool, Int, Size)>()
   for block, size in @block_sizes() {
     quotas.push(Quota { has: 0, wants: min(@references_per_block, size - 1) })
@@ -78,6 +78,13 @@ pub fn Share.quotas(self) -> List<Quota> {
   places.sort()
   for (_, _, block) in places[..@references] { quotas[block].has += 1 }
   quotas
+}
+
+pub fn Share.most_in_a_block(self) -> Int { @quotas().map(quota => quota.has).max() else 0 }
+
+// Returns none if no block is short of references.
+pub fn Share.fewest_in_a_short_block(self) -> Int? {
+  @quotas().filter(quota => quota.has < quota.wants).map(quota => quota.has).min()
 }
 
 // The shares are in letter order.
@@ -110,6 +117,14 @@ pub fn Spread.zones_by<K: Ordered>(self, key: fn(Size, Share) -> K) -> List<Size
 }
 
 fn Spread.quotas(self) -> List<Quota> { @shares.flat_map(share => share.quotas()) }
+
+// For each block that has fewer references than were asked for, how many it lacks. That counts a
+// block that's too small for them, so that nothing is gained by cutting the blocks smaller.
+pub fn Spread.shortfalls(self) -> List<Int> {
+  @shares
+    .flat_map(share => share.quotas().map(quota => share.references_per_block - quota.has))
+    .filter(lacking => lacking > 0)
+}
 
 // How many more references it would take for no block that's short of them to have two fewer than
 // another block.
@@ -206,6 +221,25 @@ pub fn Spread.with_both_moves(self, move: Move, reference: Size, its_move: Move)
   changed = try changed.shifted(move.from, move.to)
   changed = try changed.with_plot(reference, its_move.to)
   if changed.is_sound([move.from, move.to]) { changed } else { none }
+}
+
+// A way to give a reference one more plot in a zone.
+pub data Placing {
+  reference: Size,
+  donor: Size?,  // the zone that the plot comes from, unless it's a new one
+  zone: Size,
+  room_in: Size,   // If this is another zone, a non-reference plot moves there to make way.
+  dropped: Size?,  // the variety that gives up its plot in `room_in`, unless spare ground is used
+}
+
+pub fn Spread.with_reference(self, placing: Placing) -> Spread? {
+  Placing { reference, donor, zone, room_in, dropped } = placing
+  var changed = copy self
+  if donor is some(from) { changed.count(reference, from, -1) }
+  if dropped is some(variety) { changed.count(variety, room_in, -1) }
+  if room_in != zone { changed = try changed.shifted(zone, room_in) }
+  changed = try changed.with_plot(reference, zone)
+  if changed.is_sound([zone, room_in, donor else zone]) { changed } else { none }
 }
 
 // Gives a plot to a reference that has far fewer. The blocks can always still be filled and linked.

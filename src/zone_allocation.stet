@@ -10,6 +10,7 @@ import ./spread { Move }
 import ./stock { Stock }
 import ./trial { Trial, Wishes }
 import ./zone_plan { ZonePlan }
+import ./zone_references
 import ./zones { Zones }
 
 type Planner { plan: ZonePlan }
@@ -159,14 +160,15 @@ pub fn allocate(
     fail Shortage.zones
   }
 
-  // Evening the zones can free ground for more plots.
-  var spent = Planner { plan }
+  // Moving a plot can free ground for more. If the steps go round in a circle, the references have
+  // the last word.
+  var spent = Planner { plan }, seen = List<ZonePlan>()
   loop {
     spent = spent.spend_the_rest(included, wishes.replicates)
-    if not spent.even_zones() { break }
+    if spent.even_zones() { continue }
+    if not zone_references.reshare(edit spent.plan) or seen.has(spent.plan) { break }
+    seen.push(spent.plan)
   }
-
-  while spent.plan.make_up_a_turn() {}
 
   spent.plan.spreads.map(spread => {
     spread.shares.map(share => Allocation {

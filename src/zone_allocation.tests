@@ -216,3 +216,33 @@ test "a block can move to another zone even if it isn't its reference's turn the
   sown = counts(drawing, [999, 999], [2, 3, 3, 2, 2, 3, 2, 3, 3], Wishes { ..usual, block_size: 2 })
   expect sown.starts_with("4+4 4+4 4+4 /")
 }
+
+test "a zone that's filled with first plots takes references from one that has more" {
+  wishes = Wishes { block_size: 4, replicates: 1, references_per_block: 3 }
+  expect counts(strips([9, 20], [29]), [99, 99, 99], List.filled(14, Size(2)), wishes)
+    == "5+4 10+10 / 15+14"
+}
+
+test "a plot moves to a larger zone's spare ground, to make way for a reference" {
+  wishes = Wishes { block_size: 8, replicates: 1, references_per_block: 3 }
+  expect counts(strips([5, 7, 5], [7, 10]), [7, 4, 5], List.filled(10, Size(2)), wishes)
+    == "2+3 2+5 3+2 / 2+5 3+5"
+}
+
+test "a replicate gives up its plot to a reference that has seed left" {
+  wishes = Wishes { block_size: 4, replicates: 2, references_per_block: 3 }
+  expect counts(strips([37, 9], [15, 16, 16]), [8, 4, 999], List.filled(15, Size(20)), wishes)
+    == "11+15 5+4 / 6+9 6+10 6+10"
+}
+
+test "references with just a plot for each block go one to a block, though a replicate is dropped" {
+  wishes = Wishes { block_size: 8, replicates: 4, references_per_block: 1 }
+  expect counts(strips([4, 3, 2, 2], [6, 4]), [2, 2, 4], List.filled(4, Size(20)), wishes)
+    == "1+3 1+2 1+1 1+1 / 3+3 1+3"
+}
+
+test "references that run out with fewer plots than there are blocks stay where they were" {
+  wishes = Wishes { block_size: 8, replicates: 3, references_per_block: 1 }
+  expect counts(strips([6, 6, 2], [2, 4, 9]), [2, 2], [2, 2, 4, 4, 4], wishes)
+    == "1+3 1+3 0+2 / 0+2 0+3 2+3"
+}
