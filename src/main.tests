@@ -618,3 +618,21 @@ test "all but one block of each treatment has two references, on ground that's o
       == ["with 1 reference 1 1", "with 2 references 32 32", "with 1 plot 197 197"]
   })
 }
+
+test "a reference's two plots aren't in one zone while another has spare ground" with scenarios {
+  with_tool(() => {
+    letters = "AAAAA/".repeat(7) + "BBBBB/".repeat(6) + "PPPPP/".repeat(8) + "QQQQQ/".repeat(5)
+    write_zoned_trial(ground_under(letters), letters, List.filled(5, 2000), List.filled(15, 400))
+    expect run_command("{zoned} --seeds-per-plot 20 --block-size 6 --print zones")
+      == zone_table("A,watered,5,15,0,15 B,watered,5,15,0,5 P,dry,5,15,0,15 Q,dry,5,15,0,5")
+  })
+}
+
+test "two references with four packets each are both in all four zones" with scenarios {
+  with_tool(() => {
+    expect run_side_by_side(4, (16, 16), ".".repeat(32), [80, 80], 40, "--print zones")
+      == zone_table("A,watered,2,40,0,22 B,watered,2,40,0,22 P,dry,2,40,0,22 Q,dry,2,40,0,22")
+    balance = run_command("{zoned} --seeds-per-plot 20 --print report").stdout
+    expect balance.lines().count(line => line.contains("*") and line.ends_with("ABPQ")) == 2
+  })
+}
