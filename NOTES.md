@@ -4,6 +4,9 @@
 - **When do references "have the seed"?** The rule that keeps their plots even among the blocks holds
   only then. We take it to hold while any reference has a packet left, or a treatment has at least as
   many reference plots as blocks. With fewer, a block may have two and another none, as in older maps.
+- **Which rule wins when the references have run out, and the two clash?** Moving a doubled reference to
+  a zone that lacks it can take a short block's plot for a block that then has two more. If no other
+  reference can make that up, we make the move, since its rule has no exception for seed.
 
 ## Rules that must always hold
 1. I'm never asked to sow more seed of a variety than I have.
@@ -21,7 +24,7 @@
 10. No printout has a packet for a lost plot, and no other packet ever changes its number, plot, block
     or variety.
 11. Without `--lost`, every printout is exactly what it was before there was such an option, with or
-    without zones. A zoned map may differ only as far as the rules below for references need.
+    without zones. A zoned map may differ only as far as the rules for references below require.
 12. No variety drops out of my list without a word.
 13. Any valid input gets a layout or a plain refusal, never a crash.
 14. While the references have the seed, no block goes without one just to make the zones even.
@@ -95,6 +98,10 @@ With `--zones`:
 - References take turns within each zone, and one that's short of seed is shared among the zones.
   It may skip a turn in one zone to keep a packet for another.
 - References get their `--replicates` too, in any zone that's sown, even if that takes another block.
+- Under a treatment, a reference never has two plots in one zone and none in another sown zone, if one
+  could move to spare ground there without unlinking blocks or leaving more blocks short of references.
+  Both zones' blocks are cut again for the move, so it isn't made if that would leave a lone plot, or
+  a variety twice in a block. Here a block counts as short even if it's too small for all its references.
 - A small zone keeps room for its references, so it may get fewer other plots than it could hold.
 - A trial that wouldn't fit without zones either is refused with the message that it would get then.
 - The search keeps a variety's two plots out of the same quarter of its treatment's blocks, and not

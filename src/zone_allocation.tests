@@ -246,3 +246,17 @@ test "references that run out with fewer plots than there are blocks stay where 
   expect counts(strips([6, 6, 2], [2, 4, 9]), [2, 2], [2, 2, 4, 4, 4], wishes)
     == "1+3 1+3 0+2 / 0+2 0+3 2+3"
 }
+
+test "a doubled reference moves to a zone that lacks it, even if that opens a block" {
+  wishes = Wishes { ..usual, block_size: 10 }
+  trial = zoned_trial(strips([15, 11], [15, 11]), [999, 999], List.filled(19, Size(4)))
+  for zones in allocated(trial, wishes) {
+    expect zones.map(zone => copy zone.plot_counts[..2]) == [[1, 1], [1, 1]]
+  }
+}
+
+test "a zone gives a short block a reference that it has several of, and not its only one" {
+  wishes = Wishes { block_size: 5, replicates: 2, references_per_block: 2 }
+  expect counts(strips([50], [10, 25]), [10, 3], List.filled(17, Size(4)), wishes)
+    == "6+17 / 2+8 5+17"
+}

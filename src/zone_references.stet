@@ -18,9 +18,12 @@ fn sources(plan: ZonePlan, treatment: Treatment, zone: Size, fewest: Int) -> Lis
   for donor in spread.zones_by((_, share) => (-share.most_in_a_block(), share.others)) {
     if donor == zone or spread.shares[donor].most_in_a_block() < fewest + 2 { continue }
     there = spread.shares[donor].plot_counts
-    for reference in plan.references.sorted_by(variety => here[variety] - there[variety]) {
-      if there[reference] > 0 { found.push(Source { reference, donor }) }
-    }
+    offered = plan.references.filter(variety => there[variety] > 0).sorted_by(variety => {
+      would_move_back = there[variety] == 1 and here[variety] > 0
+      (would_move_back, here[variety] - there[variety])
+    })
+
+    for reference in offered { found.push(Source { reference, donor }) }
   }
 
   for reference in plan.references_in_turn(treatment, zone) {
@@ -100,16 +103,52 @@ fn supply_one_block(edit plan: ZonePlan, treatment: Treatment) -> Bool {
   false
 }
 
-// Returns whether any zone gained or lost a reference plot. The treatments take turns, so that they
-// share the last packets.
+// Moves a plot of a reference that has several in one zone, to spare ground in a sown zone that has
+// none. Returns false if every such move would leave more blocks short of references.
+fn scatter_one_plot(edit plan: ZonePlan, treatment: Treatment) -> Bool {
+  before = plan.spread(treatment)
+  for reference in plan.references {
+    counts = before.shares.map(share => share.plot_counts[reference])
+    for donor in before.zones_by((zone, _) => -counts[zone]).filter(zone => counts[zone] > 1) {
+      for zone, share in before.shares {
+        if counts[zone] > 0 or share.total() == 0 { continue }
+        moved = before.with_reference(Placing {
+          reference,
+          donor,
+          zone,
+          room_in: zone,
+          dropped: none,
+        }) else continue
+
+        if moved.shortfalls().size > before.shortfalls().size { continue }
+        plan.spreads[Int(treatment)] = moved
+        return true
+      }
+    }
+  }
+
+  false
+}
+
+// Returns whether any zone gained or lost a reference plot.
 pub fn reshare(edit plan: ZonePlan) -> Bool {
   var has_changed = false
+
+  // The treatments take turns, so that they share the last packets.
   loop {
     while plan.make_up_a_turn() {}
 
     supplied_watered = supply_one_block(edit plan, :watered)
     supplied_dry = supply_one_block(edit plan, :dry)
-    if not (supplied_watered or supplied_dry) { return has_changed }
+    if not (supplied_watered or supplied_dry) { break }
     has_changed = true
   }
+
+  while scatter_one_plot(edit plan, :watered) or scatter_one_plot(edit plan, :dry) {
+    while plan.make_up_a_turn() {}
+
+    has_changed = true
+  }
+
+  has_changed
 }
