@@ -158,6 +158,20 @@ lay_out "$@" > left
 withdrawn=$(cut -d, -f1 lost.csv | paste -sd, - | sed 's/,/, /g')
 grep -qxF "Packets withdrawn: $withdrawn" left || fail "the wrong packets are withdrawn"
 
+# Unequal zones, with too little ground for three references in every block. They come before
+# replicates and even zones, so each block has two or three, and no other variety is repeated.
+awk 'NR <= 56 || NR > 144' field.txt > tight.txt && mv tight.txt field.txt
+awk '{ print NR <= 56 ? "AAAAAABBBBBBBBBBBBBBBBBBB" : "XXXXXXYYYYYYYYYYYYYYYYYYY" }' field.txt > zones.txt
+lay_out --zones zones.txt --references-per-block 3 --print csv | awk -F, '
+  function complain(problem) { print problem; is_bad = 1 }
+  NR == 1 { next }
+  { references[$6] += ($9 == "yes") }
+  $9 == "no" && sown[$4, $8]++ { complain("a replicate came first: " $0) }
+  END {
+    for (block in references) if (references[block] < 2 || references[block] > 3) complain("uneven: " block)
+    exit is_bad || NR < 2
+  }'
+
 # These are the printouts with zones from before there was a --lost.
 make_trial 200
 awk '{ print NR <= 20 ? "AAAAAAAAAAAABBBBBBBBBBBBB" : "XXXXXXXXXXXXYYYYYYYYYYYYY" }' field.txt > zones.txt
