@@ -65,9 +65,19 @@ and a zone is all watered or all dry. Zones of one treatment need no buffer betw
     C C C C D D D
 
 Each block then lies in one zone, and only a reference is sown twice in a zone, whatever
-`--replicates` says. A treatment's zones get equal numbers of the other plots, within one, as far as
-ground, blocks and links allow. A treatment with just one zone has no replicates, so its blocks can
-be linked only by references.
+`--replicates` says. A treatment with just one zone has no replicates, so its blocks can be linked only
+by references.
+
+References come before even zones and before replicates. While they have the seed, a block that's short
+of them never has two fewer than another block of its treatment, as far as links allow. Within that, a
+treatment's zones get equal numbers of the other plots, within one, as far as ground, blocks and links
+allow. A reference isn't left with two plots in one zone and none in another sown zone of that
+treatment, if one could move to spare ground there without unlinking blocks or leaving more of them
+short of references. NOTES.md has the fine print.
+
+**An older zoned map may differ** from what the same files and random seed give today, if it broke these
+rules for references. Compare the layout codes before you reprint any part of it, or use `--lost` on it.
+Maps without zones haven't changed.
 
 The map's key gives each zone's blocks, the labels and the CSV give each packet's zone, and the seed
 table gives each variety's zones. The report has these figures too, which `--print zones` prints alone:
@@ -84,8 +94,8 @@ keeping the zones even and then using as few blocks as it can. If all twelve fai
 So it may refuse a trial that could just fit, unless a reference has the seed to link every block.
 That happened to 1 of 80,292 small, tight trials that a full search could fit. The zones are evened
 by moving one plot at a time, which can stop short of the best. That's likeliest with blocks of two,
-which may also leave a replicate unsown, or when references run out. If several run out, one may be
-shared unevenly.
+which may also leave a replicate unsown, or when references run out. If several run out, one may still
+have more plots in some zones, or under one treatment.
 
 ## Giving up a plot
 
@@ -152,8 +162,9 @@ options to the design, is only tested.
   spaces between them, or has a carriage return inside a line. Otherwise, each plot is read as the mark
   in its place.
 - If the list of varieties is accepted, each filled row below the heading gives one variety, in order,
-  with that row's name, seed count and reference. Which lists are accepted, and how the separator and
-  the columns' titles are recognized, are only tested, as are all the files' error messages.
+  with that row's name, seed count and reference. A row here is as CSV reads it, so the refusal of rows
+  that quote marks have joined is only tested. So are which other lists are accepted, how the separator
+  and the columns' titles are recognized, and all the files' error messages.
 - If a drawing of zones is accepted, any plot that has a zone is a W or a D, and its zone is the mark
   drawn in its place. That every W and D gets a zone, which drawings are accepted, and the list of
   zones that's printed are only tested.
@@ -175,7 +186,10 @@ The rest is **only tested**:
   variety gets its replicates whenever seed and ground allow. It gets no more unless it's a reference
   or a link.
 - **Seed and ground with zones.** On random trials with plenty of reference seed, the zones are even
-  and no replicate is dropped. References take turns, and one short one is shared among roomy zones.
+  and no replicate is dropped just to even them. If such a trial has a block that's short of references,
+  no block of that treatment has two more, and only references are repeated under it. References take
+  turns, and one short one is shared among roomy zones. On random tight zones, with scarce seed too, no
+  doubled reference could move into a block with room in a zone that lacks it.
 - **Old maps.** Without zones, one trial's printouts are pinned to those from before that option.
   With zones, one trial's are pinned to those from before `--lost`.
 - **The printouts.** The map, labels, CSV and seed table are read back on random trials, and with
