@@ -102,6 +102,7 @@ With `--zones`:
   could move to spare ground there without unlinking blocks or leaving more blocks short of references.
   Both zones' blocks are cut again for the move, so it isn't made if that would leave a lone plot, or
   a variety twice in a block. Here a block counts as short even if it's too small for all its references.
+  Each zone's references are then spread evenly over its blocks, though that may leave one more short.
 - A small zone keeps room for its references, so it may get fewer other plots than it could hold.
 - A trial that wouldn't fit without zones either is refused with the message that it would get then.
 - The search keeps a variety's two plots out of the same quarter of its treatment's blocks, and not

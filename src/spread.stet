@@ -87,6 +87,12 @@ pub fn Share.fewest_in_a_short_block(self) -> Int? {
   @quotas().filter(quota => quota.has < quota.wants).map(quota => quota.has).min()
 }
 
+// For each block that has fewer references than were asked for, how many it lacks. That counts a
+// block that's too small for them, so that nothing is gained by cutting the blocks smaller.
+pub fn Share.shortfalls(self) -> List<Int> {
+  @quotas().map(quota => @references_per_block - quota.has).filter(lacking => lacking > 0)
+}
+
 // The shares are in letter order.
 pub type Spread { pub readonly shares: List<Share>, is_reference: List<Bool> }
 
@@ -118,13 +124,7 @@ pub fn Spread.zones_by<K: Ordered>(self, key: fn(Size, Share) -> K) -> List<Size
 
 fn Spread.quotas(self) -> List<Quota> { @shares.flat_map(share => share.quotas()) }
 
-// For each block that has fewer references than were asked for, how many it lacks. That counts a
-// block that's too small for them, so that nothing is gained by cutting the blocks smaller.
-pub fn Spread.shortfalls(self) -> List<Int> {
-  @shares
-    .flat_map(share => share.quotas().map(quota => share.references_per_block - quota.has))
-    .filter(lacking => lacking > 0)
-}
+pub fn Spread.shortfalls(self) -> List<Int> { @shares.flat_map(share => share.shortfalls()) }
 
 // How many more references it would take for no block that's short of them to have two fewer than
 // another block.

@@ -260,3 +260,12 @@ test "a zone gives a short block a reference that it has several of, and not its
   expect counts(strips([50], [10, 25]), [10, 3], List.filled(17, Size(4)), wishes)
     == "6+17 / 2+8 5+17"
 }
+
+test "a doubled reference moves to a zone where it could have filled a block's last gap" {
+  others: List<Size> = [
+    6, 4, 6, 2, 2, 2, 6, 2, 2, 4, 6, 4, 4, 2, 3, 4, 5, 4, 2, 4, 4, 5, 5, 6, 5, 3,
+  ]
+  trial = zoned_trial(strips([14, 23, 14, 9], [34, 17, 17]), [8, 4], others)
+  given = allocated(trial, Wishes { block_size: 5, replicates: 1, references_per_block: 2 })
+  expect given[0].map(zone => zone.plot_counts[0]) == [1, 1, 1, 1]
+}

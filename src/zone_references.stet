@@ -3,7 +3,7 @@
 // A plan that keeps the rules for references is left alone, so that its map stays as it was.
 
 import ./field { Treatment }
-import ./spread { Placing }
+import ./spread { Placing, Spread }
 import ./zone_plan { ZonePlan }
 
 // A reference that a zone could have, from another zone or else from the seed that's left.
@@ -103,6 +103,16 @@ fn supply_one_block(edit plan: ZonePlan, treatment: Treatment) -> Bool {
   false
 }
 
+// Whether moving a reference leaves more blocks short, whichever blocks it leaves and joins.
+// Sharing each zone's references evenly can add one, where it could have left a block that was
+// short anyway, or filled a block's last gap.
+fn leaves_more_short(before: Spread, after: Spread, donor: Size, zone: Size) -> Bool {
+  (had, has) = (before.shortfalls(), after.shortfalls())
+  had_a_choice =
+    not before.shares[donor].shortfalls().is_empty() or before.shares[zone].shortfalls().has(1)
+  has.size > had.size and (has.sum() > had.sum() or not had_a_choice)
+}
+
 // Moves a plot of a reference that has several in one zone, to spare ground in a sown zone that has
 // none. Returns false if every such move would leave more blocks short of references.
 fn scatter_one_plot(edit plan: ZonePlan, treatment: Treatment) -> Bool {
@@ -112,15 +122,9 @@ fn scatter_one_plot(edit plan: ZonePlan, treatment: Treatment) -> Bool {
     for donor in before.zones_by((zone, _) => -counts[zone]).filter(zone => counts[zone] > 1) {
       for zone, share in before.shares {
         if counts[zone] > 0 or share.total() == 0 { continue }
-        moved = before.with_reference(Placing {
-          reference,
-          donor,
-          zone,
-          room_in: zone,
-          dropped: none,
-        }) else continue
-
-        if moved.shortfalls().size > before.shortfalls().size { continue }
+        placing = Placing { reference, donor, zone, room_in: zone, dropped: none }
+        moved = before.with_reference(placing) else continue
+        if leaves_more_short(before, moved, donor, zone) { continue }
         plan.spreads[Int(treatment)] = moved
         return true
       }
