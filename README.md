@@ -10,7 +10,10 @@ It prints a field map, seed packet labels in planting order, and a balance repor
     tmp/drought-layout example/field.txt example/varieties.csv --seeds-per-plot 20 --random-seed 2027
 
 The example has 200 varieties, and takes less than a second. You give it two files, and a third if
-you want each irrigation zone to be a replicate.
+you want each irrigation zone to be a replicate. You choose which ground is watered, and the command
+randomizes only the varieties. Buffers and spare plots take a filler crop, which gets none of the
+counted seed and no labels. A variety with too little seed for two plots is left out, even if it's a
+reference. It's named on standard error and in the report, and the exit code is still 0.
 
 **The field** is a drawing with a mark for each plot. Draw it so that the soil changes from top to
 bottom, since blocks run along the rows. Spaces, blank lines and comments after `#` are ignored.
@@ -43,7 +46,7 @@ that lacks some of its cells could still be lost between two ditto marks.
 | `--replicates N` | 2 | Plots of each variety per treatment, as seed, ground and zones allow |
 | `--references-per-block N` | 1 | Reference plots in each block, as seed and ground allow |
 | `--buffer N` | 1 | Rows left out on each side of the line between watered and dry ground |
-| `--plant-along` | `rows` | `rows` or `columns`. Planting starts at the top left, and turns after each pass. A buffer or spare row takes a pass, and a track doesn't |
+| `--plant-along` | `rows` | `rows` or `columns`. Planting starts in the first row or column that has a packet, and turns after each pass. From there on, a buffer or spare row takes a pass, and a track doesn't |
 | `--lost ROW,COLUMN` | none | A plot to give up without moving the rest, as described below |
 | `--print` | `everything` | `map`, `labels` or `report` alone, `csv` for a mail merge or a field book, or `zones` |
 
@@ -96,6 +99,10 @@ That happened to 1 of 80,292 small, tight trials that a full search could fit. T
 by moving one plot at a time, which can stop short of the best. That's likeliest with blocks of two,
 which may also leave a replicate unsown, or when references run out. If several run out, one may still
 have more plots in some zones, or under one treatment.
+
+The search can also miss the rule that a block short of references never has two fewer than another.
+Such a block was found in 54 of 35,918 small, tight zoned trials, mostly with three references per block,
+and in none of 2,579 larger ones. In 22 of the 54, a reference still had seed.
 
 ## Giving up a plot
 
@@ -177,9 +184,9 @@ The rest is **only tested**:
 
 - **Refusals without zones.** An open field is refused only if no layout could keep the rules. On
   random fields with rocks, ponds and tracks, each refusal matches a plain model that tries every
-  number of blocks. Both wind the blocks down the field in just one way, so a broken field may be
-  refused a few varieties short of what another winding would hold. No block crosses an alley between
-  two rows, so a narrow field with alleys may be refused with ground to spare (see NOTES.md).
+  number of blocks. Both wind the blocks down the field in just one way, so a nearly full field may be
+  refused though its mirror image isn't. No block crosses an alley between two rows, even if linking
+  then takes more seed, so a narrow field with alleys may be refused with ground to spare.
 - **Refusals with zones.** They match that model if one reference has the seed for all the links, and
   match a full search on 1,200 small trials.
 - **Seed and ground without zones.** On random trials, references come before replicates, and a

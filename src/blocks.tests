@@ -27,7 +27,7 @@ test "a plot that's on its own isn't used" {
   expect Site(field.parse("WWW...W"), 1, :watered, 4).capacity() == 3
 }
 
-// NOTES.md has this as a rule.
+// README.md gives this as a limit.
 test "a strip winds only one way, so a field can hold less than its mirror image" {
   expect Site(field.parse("WWWWW\nwwwwW"), 1, :watered, 6).capacity() == 6
   expect Site(field.parse("WWWWW\nWwwww"), 1, :watered, 6).capacity() == 5
