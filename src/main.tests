@@ -4,14 +4,58 @@ import server/scenarios { CommandResult, run_command, write_file }
 import ./examples { ground_under }
 import ./printouts { cut_out }
 
-const drawing = "WWWWW\nWWwWW\nWWWWW\nDDDDD\nDDDDD\nDDDDD\n"
-const list = "variety,seeds,reference\nCheck,500,yes\nAlba,40,\nBruma,25,\nCierzo,99,no\nDuna,60,\n"
-const usual = "field.txt list.csv --seeds-per-plot 10 --random-seed 1 --block-size 3"
-
-fn with_tool(scene: fn()) {
-  files: [(Str, [u8])] = [("field.txt", drawing), ("list.csv", list)]
-  scenarios.run(main, autostart: false, files: files, scene)
+// What the student gives the command. Slashes separate the drawings' rows.
+data Inputs {
+  field: Text,
+  list: Text,
+  zones: Text? = none,
+  options: Text = "--seeds-per-plot 10 --random-seed 7",
 }
+
+fn Inputs.write_files(self) {
+  write_file("field.txt", @field.replace("/", "\n"))
+  write_file("list.csv", @list)
+  if @zones is some(letters) { write_file("zones.txt", letters.replace("/", "\n")) }
+}
+
+fn Inputs.run(self, more_options: Str = "") -> CommandResult {
+  @write_files()
+  zones_option = if @zones is none { "" } else { "--zones zones.txt" }
+  run_command("field.txt list.csv {zones_option} {@options} {more_options}")
+}
+
+fn with_tool(scene: fn()) { scenarios.run(main, autostart: false, scene) }
+
+const reference_names: List<Text> = ["Sahel", "Oro", "Kano", "Tana", "Mopti"]
+
+// The references come first, and the others are named PI-1, PI-2 and so on.
+fn list_of(reference_seeds: [Int], other_seeds: [Int]) -> Text {
+  var rows = "variety,seeds,reference\n"
+  for index, seeds in reference_seeds { rows.add("{reference_names[index]},{seeds},yes\n") }
+  for index, seeds in other_seeds { rows.add("PI-{index + 1},{seeds},\n") }
+  rows
+}
+
+// The field is the one that `ground_under` gives for these zones.
+fn in_zones(letters: Str, list: Str, options: Str) -> Inputs {
+  Inputs { field: ground_under(letters), list, zones: letters, options }
+}
+
+// It has buffers, an unusable spot and varieties with unequal seed.
+const usual = Inputs {
+  field: "WWWWW/WWwWW/WWWWW/DDDDD/DDDDD/DDDDD/",
+  list: "variety,seeds,reference\nCheck,500,yes\nAlba,40,\nBruma,25,\nCierzo,99,no\nDuna,60,\n",
+  options: "--seeds-per-plot 10 --random-seed 1 --block-size 3",
+}
+
+// A trial of 16 packets, in four complete blocks.
+const small = Inputs {
+  field: "WWWWW/WWWWW/...../DDDDD/DDDDD/",
+  list: list_of([200], [45, 40, 60]),
+  options: "--seeds-per-plot 10 --random-seed 7 --block-size 4",
+}
+
+const small_zones = "AAAAA/BBBBB/...../CCCCC/DDDDD/"
 
 fn refusal(exit_code: u8, message: Str) -> CommandResult {
   CommandResult { exit_code, stderr: "drought-layout: {message}\n" }
@@ -19,17 +63,17 @@ fn refusal(exit_code: u8, message: Str) -> CommandResult {
 
 test "a run can be repeated, and another random seed gives another map" with scenarios {
   with_tool(() => {
-    first = run_command(usual)
+    first = usual.run()
     expect first.exit_code == 0 and first.stderr == "" and first.stdout.starts_with("FIELD MAP")
-    expect run_command(usual) == first
-    expect run_command(usual.replace("--random-seed 1", "--random-seed 2")).stdout != first.stdout
+    expect usual.run() == first
+    reseeded = Inputs { ..usual, options: usual.options.replace("-seed 1", "-seed 2") }
+    expect reseeded.run().stdout != first.stdout
   })
 }
 
 test "a variety that's left out is named" with scenarios {
   with_tool(() => {
-    write_file("list.csv", list + "Escasa,19,\n")
-    run = run_command(usual)
+    run = Inputs { ..usual, list: usual.list + "Escasa,19,\n" }.run()
     expect run.exit_code == 0
     expect run.stderr
       == "drought-layout: left out Escasa, which has too little seed for two plots\n"
@@ -38,13 +82,12 @@ test "a variety that's left out is named" with scenarios {
 
 test "a trial that can't be laid out exits with 1, and prints no map" with scenarios {
   with_tool(() => {
-    expect run_command("{usual} --buffer 2") == refusal(
+    expect usual.run("--buffer 2") == refusal(
       1,
       "the watered ground has room for 5 plots, too few to hold 5 varieties and link their blocks. Try fewer varieties, larger blocks or a narrower buffer",
     )
 
-    write_file("list.csv", "variety,seeds,reference\na,20,\nb,20,\nc,20,\nd,20,\n")
-    expect run_command(usual) == refusal(
+    expect Inputs { ..usual, list: list_of([], [20, 20, 20, 20]) }.run() == refusal(
       1,
       "linking the blocks takes 2 extra plots, and there's seed for 0. Try larger blocks or fewer seeds per plot",
     )
@@ -53,12 +96,12 @@ test "a trial that can't be laid out exits with 1, and prints no map" with scena
 
 test "a bad file exits with 2, and is named with its line" with scenarios {
   with_tool(() => {
-    expect run_command(usual.replace("list.csv", "lost.csv"))
+    usual.write_files()
+    expect run_command("field.txt lost.csv {usual.options}")
       == refusal(2, "lost.csv: no such file or folder")
-    write_file("list.csv", list + "alba,5,\n")
-    expect run_command(usual) == refusal(2, "list.csv: line 7: this variety is already in the list")
-    write_file("field.txt", "WW\nDx\n")
-    expect run_command(usual)
+    repeated = Inputs { ..usual, list: usual.list + "alba,5,\n" }
+    expect repeated.run() == refusal(2, "list.csv: line 7: this variety is already in the list")
+    expect Inputs { ..repeated, field: "WW/Dx/" }.run()
       == refusal(2, "field.txt: line 2: expected W, D, w, d or a dot, but found x")
   })
 }
@@ -66,31 +109,29 @@ test "a bad file exits with 2, and is named with its line" with scenarios {
 test "a bad option exits with 2" with scenarios {
   with_tool(() => {
     for option in ["--buffer 0", "--replicates 0", "--block-size 1", "--plant-along up"] {
-      expect run_command("{usual} {option}").exit_code == 2
+      expect usual.run(option).exit_code == 2
     }
 
-    expect run_command("field.txt list.csv --seeds-per-plot 0 --random-seed 1").exit_code == 2
-    expect run_command("field.txt list.csv --seeds-per-plot 10").exit_code == 2
+    for options in ["--seeds-per-plot 0 --random-seed 1", "--seeds-per-plot 10"] {
+      expect Inputs { ..usual, options }.run().exit_code == 2
+    }
   })
 }
 
 test "the parts that are printed separately are those of a full run" with scenarios {
   with_tool(() => {
-    parts = ["map", "labels", "report"].map(part => run_command("{usual} --print {part}").stdout)
-    expect run_command(usual) == CommandResult { stdout: parts.join("\n") }
-    expect run_command("{usual} --print csv").stdout.starts_with("packet,row,column,")
+    parts = ["map", "labels", "report"].map(part => usual.run("--print {part}").stdout)
+    expect usual.run() == CommandResult { stdout: parts.join("\n") }
+    expect usual.run("--print csv").stdout.starts_with("packet,row,column,")
   })
 }
 
 test "each option reaches the design and the report" with scenarios {
   with_tool(() => {
-    (large, longer) = ("WWWWWWWWDDDDDDDD\n".repeat(5), list + "Faro,400,yes\n")
-    write_file("field.txt", large)
-    write_file("list.csv", longer)
-    run = run_command(
-      "field.txt list.csv --seeds-per-plot 7 --random-seed 9 --block-size 5 --replicates 4 "
-        + "--references-per-block 2 --buffer 3 --plant-along columns"
-    )
+    (large, longer) = ("WWWWWWWWDDDDDDDD\n".repeat(5), usual.list + "Faro,400,yes\n")
+    options = "--seeds-per-plot 7 --random-seed 9 --block-size 5 --replicates 4 "
+      + "--references-per-block 2 --buffer 3 --plant-along columns"
+    run = Inputs { field: large, list: longer, options }.run()
 
     trial = Trial {
       field: field.parse(large),
@@ -123,10 +164,14 @@ Packet is csv.Csv
 
 test "the map, the labels and the report agree on every packet" (random_seed: Int) with scenarios {
   with_tool(() => {
-    write_file("field.txt", "WWWWWDDDDDDD\nWwWWWDDDDdDD\n.WWWWDDDDDDD\n")
-    command = usual.replace("--random-seed 1", "--random-seed={random_seed}")
+    inputs = Inputs {
+      field: "WWWWWDDDDDDD/WwWWWDDDDdDD/.WWWWDDDDDDD/",
+      list: usual.list,
+      options: "--seeds-per-plot 10 --random-seed={random_seed} --block-size 3",
+    }
+
     [map, sheet, balance, rows] = ["map", "labels", "report", "csv"].map(
-      part => run_command("{command} --print {part}").stdout
+      part => inputs.run("--print {part}").stdout
     ) else panic("there are four parts")
     packets = csv.decode<Packet>(rows, ',')
     cut = cut_out(sheet)
@@ -158,25 +203,6 @@ test "the map, the labels and the report agree on every packet" (random_seed: In
   })
 }
 
-// Slashes separate the drawings' rows. The list has a reference if `reference_seeds` isn't 0.
-fn print_zones(
-  ground: Str,
-  letters: Str,
-  reference_seeds: Int,
-  seeds: [Int],
-  options: Str = "",
-) -> CommandResult {
-  var rows = "variety,seeds,reference\n"
-  if reference_seeds > 0 { rows.add("Sahel,{reference_seeds},yes\n") }
-  for index, count in seeds { rows.add("PI-{index + 1},{count},\n") }
-  write_file("list.csv", rows)
-  write_file("field.txt", ground.replace("/", "\n"))
-  write_file("zones.txt", letters.replace("/", "\n"))
-  run_command(
-    "field.txt list.csv --seeds-per-plot 10 --random-seed 7 --zones zones.txt --print zones {options}"
-  )
-}
-
 fn zone_table(rows: Str) -> CommandResult {
   CommandResult {
     stdout: "zone,treatment,references,others,missing,spare {rows} ".replace(" ", "\n"),
@@ -185,50 +211,48 @@ fn zone_table(rows: Str) -> CommandResult {
 
 test "each zone has every variety, if there's seed and ground" with scenarios {
   with_tool(() => {
-    run = print_zones(
-      "WWWW.DDDD.WWWW.DDDD/WWWW.DDDD.WWWW.DDDD",
-      "AAAA.BBBB.CCCC.DDDD/AAAA.BBBB.CCCC.DDDD",
-      500,
-      [40, 40, 40, 40, 40, 40],
-      "--block-size 4",
-    )
+    run = Inputs {
+      field: "WWWW.DDDD.WWWW.DDDD/WWWW.DDDD.WWWW.DDDD",
+      list: list_of([500], [40, 40, 40, 40, 40, 40]),
+      zones: "AAAA.BBBB.CCCC.DDDD/AAAA.BBBB.CCCC.DDDD",
+    }.run("--block-size 4 --print zones")
+
     expect run == zone_table("A,watered,2,6,0,0 B,dry,2,6,0,0 C,watered,2,6,0,0 D,dry,2,6,0,0")
   })
 }
 
 test "earlier letters take the odd plots, wherever they lie" with scenarios {
   with_tool(() => {
-    run = print_zones(
-      "WWWWW/WWWWW/WWWWW/DDDDD/DDDDD/DDDDD",
-      "# two valves on each side/B B B B B/A A A A A/A A A A A//P P P P P/P P P P P/Q Q Q Q Q",
-      500,
-      [40, 40, 20, 20, 29],
-    )
+    run = Inputs {
+      field: "WWWWW/WWWWW/WWWWW/DDDDD/DDDDD/DDDDD",
+      list: list_of([500], [40, 40, 20, 20, 29]),
+      zones: "# two valves on each side/B B B B B/A A A A A/A A A A A//P P P P P/P P P P P/Q Q Q Q Q",
+    }.run("--print zones")
+
     expect run == zone_table("A,watered,1,4,1,0 B,watered,1,3,2,1 P,dry,1,4,1,0 Q,dry,1,3,2,1")
   })
 }
 
 test "the zones limit the replicates, and the rest stays spare" with scenarios {
   with_tool(() => {
-    run = print_zones(
-      "WWWWWW/WWWWWW/....../DDDDDD/DDDDDD",
-      "AAAAAA/BBBBBB/....../CCCCCC/CCCCCC",
-      0,
-      [100, 100, 100, 100],
-      "--replicates 3",
-    )
+    run = Inputs {
+      field: "WWWWWW/WWWWWW/....../DDDDDD/DDDDDD",
+      list: list_of([], [100, 100, 100, 100]),
+      zones: "AAAAAA/BBBBBB/....../CCCCCC/CCCCCC",
+    }.run("--replicates 3 --print zones")
+
     expect run == zone_table("A,watered,0,4,0,2 B,watered,0,4,0,2 C,dry,0,4,0,8")
   })
 }
 
 test "no replicate is dropped to even the zones" with scenarios {
   with_tool(() => {
-    run = print_zones(
-      "WWWWWWWW/WWwW..../......../DDDd..../DDDDDDDD",
-      "AAAAAAAA/BB.B..../ZZZZZZZZ/CCCA..../DDDDDDDD",
-      500,
-      [40, 40, 40, 40, 40, 19],
-    )
+    run = Inputs {
+      field: "WWWWWWWW/WWwW..../......../DDDd..../DDDDDDDD",
+      list: list_of([500], [40, 40, 40, 40, 40, 19]),
+      zones: "AAAAAAAA/BB.B..../ZZZZZZZZ/CCCA..../DDDDDDDD",
+    }.run("--print zones")
+
     expect run == CommandResult {
       ..zone_table("A,watered,1,5,0,2 B,watered,1,2,3,0 C,dry,1,2,3,0 D,dry,1,5,0,2"),
       stderr: "drought-layout: left out PI-6, which has too little seed for two plots\n",
@@ -238,26 +262,24 @@ test "no replicate is dropped to even the zones" with scenarios {
 
 test "a link may be in another zone" with scenarios {
   with_tool(() => {
-    run = print_zones(
-      "WWWW/WWWW/..../DDDD/DDDD",
-      "AAAA/BBBB/..../CCCC/DDDD",
-      0,
-      [40, 40, 40, 40, 40],
-      "--block-size 3 --replicates 1",
-    )
+    run = Inputs {
+      field: "WWWW/WWWW/..../DDDD/DDDD",
+      list: list_of([], [40, 40, 40, 40, 40]),
+      zones: "AAAA/BBBB/..../CCCC/DDDD",
+    }.run("--block-size 3 --replicates 1 --print zones")
+
     expect run == zone_table("A,watered,0,3,2,1 B,watered,0,3,2,1 C,dry,0,3,2,1 D,dry,0,3,2,1")
   })
 }
 
 test "a trial that fits only without its zones exits with 1, and blames them" with scenarios {
   with_tool(() => {
-    run = print_zones(
-      "WWWW/WWWW/..../DDDD/DDDD",
-      "AAAA/BBBB/..../CCCC/CCCC",
-      0,
-      [40, 40, 40, 40, 40],
-      "--block-size 3",
-    )
+    run = Inputs {
+      field: "WWWW/WWWW/..../DDDD/DDDD",
+      list: list_of([], [40, 40, 40, 40, 40]),
+      zones: "AAAA/BBBB/..../CCCC/CCCC",
+    }.run("--block-size 3 --print zones")
+
     expect run.exit_code == 1 and run.stdout == "" and run.stderr.contains("in a zone")
   })
 }
@@ -272,27 +294,24 @@ test "a bad drawing of the zones exits with 2, and is named" with scenarios {
       ("AAAA/BBBB/CCCC/DDDD", "the number of rows is 4, but the field has 5"),
       ("AAAA\rBBBB", "line 1: a line has to end in LF or CRLF, and not in CR alone"),
     ] {
-      run = print_zones("WWWW/WWWW/..../DDDD/DDDD", letters, 0, [40, 40, 40, 40])
+      run = Inputs {
+        field: "WWWW/WWWW/..../DDDD/DDDD",
+        list: list_of([], [40, 40, 40, 40]),
+        zones: letters,
+      }.run("--print zones")
+
       expect run == refusal(2, "zones.txt: {problem}")
     }
 
-    expect run_command("{usual} --zones lost.txt") == refusal(2, "lost.txt: no such file or folder")
+    expect usual.run("--zones lost.txt") == refusal(2, "lost.txt: no such file or folder")
   })
 }
 
 test "the zones can't be printed unless they're given" with scenarios {
   with_tool(() => {
-    run = run_command("{usual} --print zones")
+    run = usual.run("--print zones")
     expect run.exit_code == 2 and run.stdout == "" and run.stderr.contains("needs --zones")
   })
-}
-
-// A trial of 16 packets, in four complete blocks.
-fn run_small_trial(options: Str) -> CommandResult {
-  write_file("field.txt", "WWWWW\nWWWWW\n.....\nDDDDD\nDDDDD\n")
-  write_file("zones.txt", "AAAAA\nBBBBB\n.....\nCCCCC\nDDDDD\n")
-  write_file("list.csv", "variety,seeds,reference\nSahel,200,yes\nPI-1,45,\nPI-2,40,\nPI-3,60,\n")
-  run_command("field.txt list.csv --seeds-per-plot 10 --random-seed 7 --block-size 4 {options}")
 }
 
 test "the CSV leaves out lost plots, in whatever order and however often they're named"
@@ -316,7 +335,7 @@ test "the CSV leaves out lost plots, in whatever order and however often they're
       16,5,3,dry,D2,4,PI-3,no,10,Lf73d7645
 
       """
-    run = run_small_trial("--lost 5,4 --lost 1,3 --lost 5,4 --print csv")
+    run = small.run("--lost 5,4 --lost 1,3 --lost 5,4 --print csv")
     expect run == CommandResult { stdout }
   })
 }
@@ -345,7 +364,7 @@ test "the map shows a lost plot as unusable, and keeps its code" with scenarios 
       1*  Sahel  2  PI-1  3  PI-2  4  PI-3
 
       """
-    run = run_small_trial("--lost 1,3 --print map")
+    run = small.run("--lost 1,3 --print map")
     expect run == CommandResult { stdout }
   })
 }
@@ -393,7 +412,7 @@ test "the labels close up over a lost plot, and keep their numbers" with scenari
       +----------------------+----------------------+----------------------+
 
       """
-    run = run_small_trial("--lost 1,3 --print labels")
+    run = small.run("--lost 1,3 --print labels")
     expect run == CommandResult { stdout }
   })
 }
@@ -436,7 +455,7 @@ test "the report lists the packets withdrawn, and counts the rest" with scenario
       4    PI-3           1    2     60    30    30
 
       """
-    run = run_small_trial("--lost 5,4 --lost 1,3 --print report")
+    run = small.run("--lost 5,4 --lost 1,3 --print report")
     expect run == CommandResult { stdout }
   })
 }
@@ -451,7 +470,7 @@ test "a zone's lost plots are neither sown nor spare" with scenarios {
       D,dry,0,3,0,1
 
       """
-    run = run_small_trial("--zones zones.txt --lost 2,3 --lost 5,1 --print zones")
+    run = Inputs { ..small, zones: small_zones }.run("--lost 2,3 --lost 5,1 --print zones")
     expect run == CommandResult { stdout }
   })
 }
@@ -460,13 +479,13 @@ test "a lost place that had no packet exits with 2, and is named" with scenarios
   with_tool(() => {
     // These are an unusable spot and a buffer.
     for row in [2, 3] {
-      expect run_command("{usual} --lost {row},3")
+      expect usual.run("--lost {row},3")
         == refusal(2, "--lost: no packet was meant for row {row}, column 3")
     }
 
     // The first two are spare and a track, and the rest are off the field.
     for place in ["2,1", "3,2", "6,1", "1,6", "0,1", "1,0", "-1,3", "1,99999999999999999999"] {
-      expect run_small_trial("--lost 1,3 --lost {place}")
+      expect small.run("--lost 1,3 --lost {place}")
         == refusal(2, "--lost: no packet was meant for row {place.replace(",", ", column ")}")
     }
   })
@@ -475,7 +494,7 @@ test "a lost place that had no packet exits with 2, and is named" with scenarios
 test "a lost place that isn't two whole numbers exits with 2" with scenarios {
   with_tool(() => {
     for value in [" 3", "=", " 1,", " ,3", " 1,3,4", " 1,,3", " 1.0,3", " a,b", " 1:3", " 1,３"] {
-      run = run_small_trial("--lost{value}")
+      run = small.run("--lost{value}")
       expect run.exit_code == 2 and run.stdout == ""
       expect run.stderr.contains("--lost") and run.stderr.contains("two whole numbers")
     }
@@ -492,37 +511,33 @@ fn refused_loss(reason: Str) -> CommandResult {
 test "losing a variety's last plot under a treatment exits with 1" with scenarios {
   with_tool(() => {
     (watered, dry) = ("--lost 2,3 --lost 1,3", "--lost 4,3 --lost 5,3")
-    expect run_small_trial(dry)
-      == refused_loss("without row 4, column 3, PI-3 would have no dry plot")
+    expect small.run(dry) == refused_loss("without row 4, column 3, PI-3 would have no dry plot")
     for options in [watered, "{dry} {watered}", "{watered} --print csv"] {
-      expect run_small_trial(options)
+      expect small.run(options)
         == refused_loss("without row 1, column 3, PI-3 would have no watered plot")
     }
 
-    expect run_small_trial("{dry} --lost 2,1").exit_code == 2
+    expect small.run("{dry} --lost 2,1").exit_code == 2
   })
 }
 
 test "losing the last link between blocks exits with 1" with scenarios {
   with_tool(() => {
-    expect run_small_trial("--lost 1,1 --lost 1,2 --lost 2,5 --lost 2,3")
+    expect small.run("--lost 1,1 --lost 1,2 --lost 2,5 --lost 2,3")
       == refused_loss("the watered blocks would no longer all be linked")
-    expect run_small_trial("--lost 4,1 --lost 4,2 --lost 4,5 --lost 5,3")
+    expect small.run("--lost 4,1 --lost 4,2 --lost 4,5 --lost 5,3")
       == refused_loss("the dry blocks would no longer all be linked")
   })
 }
 
-// Lays out a list on a field with ten plots under each treatment.
-fn run_list(rows: Str, options: Str = "") -> CommandResult {
-  write_file("field.txt", "WWWWW\nWWWWW\n.....\nDDDDD\nDDDDD\n")
-  write_file("zones.txt", "AAAAA\nBBBBB\n.....\nCCCCC\nDDDDD\n")
-  write_file("list.csv", rows)
-  run_command("field.txt list.csv --seeds-per-plot 1 --random-seed 1 {options}")
+// The small trial's field with another list, where a seed sows a plot.
+fn listing(rows: Str) -> Inputs {
+  Inputs { ..small, list: rows, options: "--seeds-per-plot 1 --random-seed 1" }
 }
 
 test "ditto marks that would swallow a variety exit with 2" with scenarios {
   with_tool(() => {
-    run = run_list("variety,seeds,reference,notes\nA,4,,from Niger\nB,4,,\"\nC,4,,\"\nD,4,,\n")
+    run = listing("variety,seeds,reference,notes\nA,4,,from Niger\nB,4,,\"\nC,4,,\"\nD,4,,\n").run()
     expect run.exit_code == 2 and run.stdout == ""
     expect run.stderr.contains("list.csv: line 3: ") and run.stderr.contains("quote mark")
   })
@@ -532,64 +547,54 @@ test "a note may have a line break or a quote mark, and a dash isn't a space" wi
   with_tool(() => {
     rows = "variety,seeds,reference,notes\nPI-1,4,,\"from Niger,\nearly, tall\"\n"
       + "PI\u{2010}2,4,,\"12\"\" tall\"\nPI 1,4,,\nPI1,4,,\n"
-    expect run_list(rows, "--zones zones.txt --print zones")
+    expect Inputs { ..listing(rows), zones: small_zones }.run("--print zones")
       == zone_table("A,watered,0,4,0,1 B,watered,0,4,0,1 C,dry,0,4,0,1 D,dry,0,4,0,1")
   })
 }
 
 test "a name that's pasted again with another hyphen exits with 2" with scenarios {
   with_tool(() => {
-    expect run_list("variety,seeds,reference\nPI-1,4,\nB,4,\nPI\u{2010}1,4,\n")
+    expect listing("variety,seeds,reference\nPI-1,4,\nB,4,\nPI\u{2010}1,4,\n").run()
       == refusal(2, "list.csv: line 4: this variety is already in the list")
   })
 }
 
-// Slashes separate the drawings' rows.
-fn write_zoned_trial(ground: Str, letters: Str, reference_seeds: [Int], other_seeds: [Int]) {
-  var rows = "variety,seeds,reference\n"
-  for index, seeds in reference_seeds { rows.add("R{index + 1},{seeds},yes\n") }
-  for index, seeds in other_seeds { rows.add("V{index + 1},{seeds},\n") }
-  write_file("list.csv", rows)
-  write_file("field.txt", ground.replace("/", "\n"))
-  write_file("zones.txt", letters.replace("/", "\n"))
-}
-
-const zoned = "field.txt list.csv --zones zones.txt --random-seed 1"
-
 test "replicates give way when a zoned trial's references run out" with scenarios {
   with_tool(() => {
-    ground = "WWDD/WWdD/WWdD/WWDD/WWDD/WWDd/WWDD/WWdD/WWDD"
-    write_zoned_trial(ground, "AANN/".repeat(3) + "EERR/".repeat(5) + "IIVV", [4, 4], [4])
-    command = "{zoned} --seeds-per-plot 1 --replicates 3"
-    expect run_command(command).stdout.starts_with("FIELD MAP")
-    expect run_command("{command} --lost 9,1")
-      == refusal(2, "--lost: no packet was meant for row 9, column 1")
+    inputs = Inputs {
+      field: "WWDD/WWdD/WWdD/WWDD/WWDD/WWDd/WWDD/WWdD/WWDD",
+      list: list_of([4, 4], [4]),
+      zones: "AANN/".repeat(3) + "EERR/".repeat(5) + "IIVV",
+      options: "--seeds-per-plot 1 --random-seed 1 --replicates 3",
+    }
+
+    expect inputs.run().stdout.starts_with("FIELD MAP")
+    expect inputs.run("--lost 9,1") == refusal(2, "--lost: no packet was meant for row 9, column 1")
   })
 }
 
 test "replicates give way when references run out in blocks of two" with scenarios {
   with_tool(() => {
     letters = "AAAAABCDD/".repeat(3) + "NNNNNOPQQ/".repeat(3)
-    write_zoned_trial(ground_under(letters), letters, [5, 7, 500], [20])
-    options = "--seeds-per-plot 1 --block-size 2 --replicates 4 --references-per-block 2"
-    expect run_command("{zoned} {options}").stdout.starts_with("FIELD MAP")
+    inputs = in_zones(letters, list_of([5, 7, 500], [20]), "--seeds-per-plot 1 --random-seed 1")
+    run = inputs.run("--block-size 2 --replicates 4 --references-per-block 2")
+    expect run.stdout.starts_with("FIELD MAP")
   })
 }
 
 // Each treatment has this many rows, split into two zones, and each of the others has 400 seeds.
-fn run_side_by_side(
+fn side_by_side(
   rows: Size,
   widths: (Size, Size),
   between: Str,
   reference_seeds: [Int],
   others: Size,
-  options: Str,
-) -> CommandResult {
+) -> Inputs {
   watered = "A".repeat(widths.0) + "B".repeat(widths.1) + "/"
   dry = watered.replace("A", "P").replace("B", "Q")
   letters = watered.repeat(rows) + between + "/" + dry.repeat(rows)
-  write_zoned_trial(ground_under(letters), letters, reference_seeds, List.filled(others, 400))
-  run_command("{zoned} --seeds-per-plot 20 {options}")
+  list = list_of(reference_seeds, List.filled(others, 400))
+  in_zones(letters, list, "--seeds-per-plot 20 --random-seed 1")
 }
 
 test "a smaller zone keeps its references, though the zones could be more even" with scenarios {
@@ -598,11 +603,11 @@ test "a smaller zone keeps its references, though the zones could be more even" 
 
     // The second list has just the seed for these plots.
     for seeds in [[2000, 2000, 2000], [160, 140, 140]] {
-      expect run_side_by_side(2, (8, 16), track, seeds, 37, options)
+      expect side_by_side(2, (8, 16), track, seeds, 37).run(options)
         == zone_table("A,watered,3,13,24,0 B,watered,8,24,13,0 P,dry,3,13,24,0 Q,dry,8,24,13,0")
     }
 
-    expect run_side_by_side(11, (8, 16), track, [20000, 20000, 20000], 199, options) == zone_table(
+    expect side_by_side(11, (8, 16), track, [20000, 20000, 20000], 199).run(options) == zone_table(
       "A,watered,21,67,132,0 B,watered,44,132,67,0 P,dry,21,67,132,0 Q,dry,44,132,67,0"
     )
   })
@@ -612,7 +617,7 @@ test "all but one block of each treatment has two references, on ground that's o
     with scenarios {
   with_tool(() => {
     options = "--references-per-block 2 --print report"
-    run = run_side_by_side(12, (10, 14), "", [20000, 20000, 20000], 197, options)
+    run = side_by_side(12, (10, 14), "", [20000, 20000, 20000], 197).run(options)
     rows = run.stdout.lines().map(line => line.words().list().join(" "))
     expect rows.filter(row => row.starts_with("with "))
       == ["with 1 reference 1 1", "with 2 references 32 32", "with 1 plot 197 197"]
@@ -622,17 +627,19 @@ test "all but one block of each treatment has two references, on ground that's o
 test "a reference's two plots aren't in one zone while another has spare ground" with scenarios {
   with_tool(() => {
     letters = "AAAAA/".repeat(7) + "BBBBB/".repeat(6) + "PPPPP/".repeat(8) + "QQQQQ/".repeat(5)
-    write_zoned_trial(ground_under(letters), letters, List.filled(5, 2000), List.filled(15, 400))
-    expect run_command("{zoned} --seeds-per-plot 20 --block-size 6 --print zones")
+    list = list_of(List.filled(5, 2000), List.filled(15, 400))
+    inputs = in_zones(letters, list, "--seeds-per-plot 20 --random-seed 1 --block-size 6")
+    expect inputs.run("--print zones")
       == zone_table("A,watered,5,15,0,15 B,watered,5,15,0,5 P,dry,5,15,0,15 Q,dry,5,15,0,5")
   })
 }
 
 test "two references with four packets each are both in all four zones" with scenarios {
   with_tool(() => {
-    expect run_side_by_side(4, (16, 16), ".".repeat(32), [80, 80], 40, "--print zones")
+    inputs = side_by_side(4, (16, 16), ".".repeat(32), [80, 80], 40)
+    expect inputs.run("--print zones")
       == zone_table("A,watered,2,40,0,22 B,watered,2,40,0,22 P,dry,2,40,0,22 Q,dry,2,40,0,22")
-    balance = run_command("{zoned} --seeds-per-plot 20 --print report").stdout
+    balance = inputs.run("--print report").stdout
     expect balance.lines().count(line => line.contains("*") and line.ends_with("ABPQ")) == 2
   })
 }
