@@ -2,7 +2,8 @@
 import csv
 import server/scenarios { CommandResult, run_command, write_file }
 import ./examples { ground_under }
-import ./printouts { cut_out }
+import ./field { Position }
+import ./printouts { MapCell, cut_out, read_map }
 
 // What the student gives the command. Slashes separate the drawings' rows.
 data Inputs {
@@ -147,18 +148,6 @@ test "each option reaches the design and the report" with scenarios {
   })
 }
 
-// Returns what a line of the map has under this column's number.
-fn under_column(map: [Str], line: Int, column: Int) -> Str {
-  start = map[3].bytes.find_bytes(" {column} ") else map[3].size - "{column}".size - 1
-  map[line][start + 1..].cut(' ').0
-}
-
-// Returns the name of the block whose line passes over this plot.
-fn block_on_map(map: [Str], row: Int, column: Int) -> Str {
-  over = under_column(map, 2 * row + 2, column)
-  if over.starts_with("-") { block_on_map(map, row, column - 1) } else { over.trim_chars("-") }
-}
-
 data Packet { packet: Int, row: Int, column: Int, treatment: Text, block: Text, variety: Text }
 Packet is csv.Csv
 
@@ -186,8 +175,8 @@ test "the map, the labels and the report agree on every packet" (random_seed: In
     ] {
       own = packets.filter(packet => packet.variety == name)
       for packet in own {
-        expect under_column(map.lines(), 2 * packet.row + 3, packet.column) == number
-        expect block_on_map(map.lines(), packet.row, packet.column) == packet.block
+        at = Position { row: packet.row - 1, column: packet.column - 1 }
+        expect read_map(map.lines(), at) == MapCell { block: packet.block, mark: number }
         expect packet.treatment == if packet.column <= 5 { "watered" } else { "dry" }
         expect cut[packet.packet - 1][..5].join("; ")
           == "Packet {packet.packet} of {packets.size}; {name}; variety {number}, 10 seeds; "

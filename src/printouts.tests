@@ -24,22 +24,40 @@ fn block_of(plot: Plot) -> Text { plot.treatment.name[..1].upper_ascii() + "{plo
 
 fn single_spaced(text: Str) -> Text { text.words().list().join(" ") }
 
-// Returns the block and the mark that the map should have there.
-fn expected_on_map(made: Layout, at: Position) -> (Text, Text) {
-  if made.plots.first_where(each => each.at == at) is some(plot) {
-    return (block_of(plot), number_of(made, plot.variety))
-  }
-
-  if made.planned.any(plot => plot.at == at) { return ("", "x") }
-  match made.trial.field.ground(at) {
-    :usable(zone) if made.trial.field.trial_treatment(at, made.trial.buffer) == zone => ("", "o")
-    :usable(_) => ("", "~")
-    :unusable(_) => ("", "x")
-    :outside => ("", ".")
-  }
-}
+// What the map shows for one plot. An unsown one has a blank for its block.
+pub data MapCell { block: Text = "", mark: Text }
 
 fn word_at(line: Str, start: Size) -> Text { line.pad_end(start)[start..].cut(' ').0 }
+
+// Finds the plot by its row and its column's number, and follows its block's line back to the name.
+pub fn read_map(lines: [Str], at: Position) -> MapCell {
+  start = "{lines[3]} ".bytes.find_bytes(" {at.column + 1} ") else panic("a column has no number")
+  over = word_at(lines[4 + 2 * at.row], start + 1)
+  block = if over.starts_with("-") {
+    read_map(lines, Position { ..at, column: at.column - 1 }).block
+  } else {
+    over.trim_chars("-")
+  }
+
+  MapCell { block, mark: word_at(lines[5 + 2 * at.row], start + 1) }
+}
+
+fn expected_on_map(made: Layout, at: Position) -> MapCell {
+  if made.plots.first_where(each => each.at == at) is some(plot) {
+    return MapCell { block: block_of(plot), mark: number_of(made, plot.variety) }
+  }
+
+  if made.planned.any(plot => plot.at == at) { return MapCell { mark: "x" } }
+  mark = match made.trial.field.ground(at) {
+    :usable(treatment) if made.trial.field.trial_treatment(at, made.trial.buffer) == treatment =>
+      "o"
+    :usable(_) => "~"
+    :unusable(_) => "x"
+    :outside => "."
+  }
+
+  MapCell { mark }
+}
 
 // The letters of the zones that these plots are in, in order.
 fn letters_of(made: Layout, is_wanted: fn(Plot) -> Bool) -> Text {
@@ -79,24 +97,22 @@ fn expected_zone_key(made: Layout) -> List<Text> {
 }
 
 fn check_map(made: Layout, code: Str) {
-  (lines, ground) = (field_map.draw(made).lines().map(line => "{line} "), made.trial.field)
-  expect lines[0] == "FIELD MAP, layout {code} "
+  (map, ground) = (field_map.draw(made), made.trial.field)
+  lines = map.lines()
+  expect lines[0] == "FIELD MAP, layout {code}"
   for row in 0..ground.rows.size {
-    (blocks, marks) = (lines[4 + 2 * row], lines[5 + 2 * row])
+    marks = lines[5 + 2 * row]
     expect marks.words().first() == "{row + 1}" and marks.words().count() == 1 + ground.width
 
-    var block = ""
     for column in 0..ground.width {
-      start = 1 + (lines[3].bytes.find_bytes(" {column + 1} ") else panic("a column has no number"))
-      over = word_at(blocks, start)
-      if not over.starts_with("-") { block = over.trim_chars("-") }
-      expect (block, word_at(marks, start)) == expected_on_map(made, Position { row, column })
+      at = Position { row, column }
+      expect read_map(lines, at) == expected_on_map(made, at)
     }
   }
 
   sown = Set.of(made.plots.map(plot => plot.variety)).keys().sorted()
   key = sown.map(variety => "{number_of(made, variety)} {made.trial.varieties[variety].name}")
-  expect single_spaced(lines[8 + 2 * ground.rows.size..].join(""))
+  expect single_spaced(lines[8 + 2 * ground.rows.size..].join(" "))
     == (expected_zone_key(made) + key).join(" ")
 }
 
@@ -195,7 +211,7 @@ fn check_zone_figures(made: Layout) {
     for row in 0..made.trial.field.rows.size {
       for column in 0..made.trial.field.width {
         at = Position { row, column }
-        if made.trial.zone_at(at) == zone.letter { marks.push(expected_on_map(made, at).1) }
+        if made.trial.zone_at(at) == zone.letter { marks.push(expected_on_map(made, at).mark) }
       }
     }
 
