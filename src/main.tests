@@ -1,4 +1,5 @@
-// These tests run the real main on a simulated machine.
+// These tests run the real main on a simulated machine. The shared helpers come first, and then the
+// tests by subject.
 import csv
 import server/scenarios { CommandResult, run_command, write_file }
 import ./examples { ground_under }
@@ -62,6 +63,14 @@ fn refusal(exit_code: u8, message: Str) -> CommandResult {
   CommandResult { exit_code, stderr: "drought-layout: {message}\n" }
 }
 
+fn zone_table(rows: Str) -> CommandResult {
+  CommandResult {
+    stdout: "zone,treatment,references,others,missing,spare {rows} ".replace(" ", "\n"),
+  }
+}
+
+// ---- Options ----
+
 test "a run can be repeated, and another random seed gives another map" with scenarios {
   with_tool(() => {
     first = usual.run()
@@ -71,6 +80,84 @@ test "a run can be repeated, and another random seed gives another map" with sce
     expect reseeded.run().stdout != first.stdout
   })
 }
+
+test "each option reaches the design and the report" with scenarios {
+  with_tool(() => {
+    (large, longer) = ("WWWWWWWWDDDDDDDD\n".repeat(5), usual.list + "Faro,400,yes\n")
+    options = "--seeds-per-plot 7 --random-seed 9 --block-size 5 --replicates 4 "
+      + "--references-per-block 2 --buffer 3 --plant-along columns"
+    run = Inputs { field: large, list: longer, options }.run()
+
+    trial = Trial {
+      field: field.parse(large),
+      buffer: 3,
+      varieties: varieties.parse(longer),
+      seeds_per_plot: 7,
+    }
+
+    wishes = Wishes { block_size: 5, replicates: 4, references_per_block: 2 }
+    made = design.design(trial, wishes, :columns, 9)
+    parts = [field_map.draw(made), labels.sheet(made), report.write(made, wishes, 9)]
+    expect run == CommandResult { stdout: parts.join("\n") }
+  })
+}
+
+test "a bad option exits with 2" with scenarios {
+  with_tool(() => {
+    for option in ["--buffer 0", "--replicates 0", "--block-size 1", "--plant-along up"] {
+      expect usual.run(option).exit_code == 2
+    }
+
+    for options in ["--seeds-per-plot 0 --random-seed 1", "--seeds-per-plot 10"] {
+      expect Inputs { ..usual, options }.run().exit_code == 2
+    }
+  })
+}
+
+// ---- The field and the list ----
+
+test "a bad file exits with 2, and is named with its line" with scenarios {
+  with_tool(() => {
+    usual.write_files()
+    expect run_command("field.txt lost.csv {usual.options}")
+      == refusal(2, "lost.csv: no such file or folder")
+    repeated = Inputs { ..usual, list: usual.list + "alba,5,\n" }
+    expect repeated.run() == refusal(2, "list.csv: line 7: this variety is already in the list")
+    expect Inputs { ..repeated, field: "WW/Dx/" }.run()
+      == refusal(2, "field.txt: line 2: expected W, D, w, d or a dot, but found x")
+  })
+}
+
+// The small trial's field with another list, where a seed sows a plot.
+fn listing(rows: Str) -> Inputs {
+  Inputs { ..small, list: rows, options: "--seeds-per-plot 1 --random-seed 1" }
+}
+
+test "ditto marks that would swallow a variety exit with 2" with scenarios {
+  with_tool(() => {
+    run = listing("variety,seeds,reference,notes\nA,4,,from Niger\nB,4,,\"\nC,4,,\"\nD,4,,\n").run()
+    expect run.exit_code == 2 and run.stdout == ""
+    expect run.stderr.contains("list.csv: line 3: ") and run.stderr.contains("quote mark")
+  })
+}
+
+test "a note may have a line break or a quote mark, and a dash isn't a space" with scenarios {
+  with_tool(() => {
+    rows = "variety,seeds,reference,notes\nPI-1,4,,\"from Niger,\nearly, tall\"\n"
+      + "PI\u{2010}2,4,,\"12\"\" tall\"\nPI 1,4,,\nPI1,4,,\n"
+    expect Inputs { ..listing(rows), zones: small_zones }.run("--print zones")
+      == zone_table("A,watered,0,4,0,1 B,watered,0,4,0,1 C,dry,0,4,0,1 D,dry,0,4,0,1")
+  })
+}
+
+test "a name that's pasted again with another hyphen exits with 2" with scenarios {
+  with_tool(() => {
+    expect listing("variety,seeds,reference\nPI-1,4,\nB,4,\nPI\u{2010}1,4,\n").run()
+      == refusal(2, "list.csv: line 4: this variety is already in the list")
+  })
+}
+
+// ---- Too little seed or ground ----
 
 test "a variety that's left out is named" with scenarios {
   with_tool(() => {
@@ -95,56 +182,13 @@ test "a trial that can't be laid out exits with 1, and prints no map" with scena
   })
 }
 
-test "a bad file exits with 2, and is named with its line" with scenarios {
-  with_tool(() => {
-    usual.write_files()
-    expect run_command("field.txt lost.csv {usual.options}")
-      == refusal(2, "lost.csv: no such file or folder")
-    repeated = Inputs { ..usual, list: usual.list + "alba,5,\n" }
-    expect repeated.run() == refusal(2, "list.csv: line 7: this variety is already in the list")
-    expect Inputs { ..repeated, field: "WW/Dx/" }.run()
-      == refusal(2, "field.txt: line 2: expected W, D, w, d or a dot, but found x")
-  })
-}
-
-test "a bad option exits with 2" with scenarios {
-  with_tool(() => {
-    for option in ["--buffer 0", "--replicates 0", "--block-size 1", "--plant-along up"] {
-      expect usual.run(option).exit_code == 2
-    }
-
-    for options in ["--seeds-per-plot 0 --random-seed 1", "--seeds-per-plot 10"] {
-      expect Inputs { ..usual, options }.run().exit_code == 2
-    }
-  })
-}
+// ---- The printouts ----
 
 test "the parts that are printed separately are those of a full run" with scenarios {
   with_tool(() => {
     parts = ["map", "labels", "report"].map(part => usual.run("--print {part}").stdout)
     expect usual.run() == CommandResult { stdout: parts.join("\n") }
     expect usual.run("--print csv").stdout.starts_with("packet,row,column,")
-  })
-}
-
-test "each option reaches the design and the report" with scenarios {
-  with_tool(() => {
-    (large, longer) = ("WWWWWWWWDDDDDDDD\n".repeat(5), usual.list + "Faro,400,yes\n")
-    options = "--seeds-per-plot 7 --random-seed 9 --block-size 5 --replicates 4 "
-      + "--references-per-block 2 --buffer 3 --plant-along columns"
-    run = Inputs { field: large, list: longer, options }.run()
-
-    trial = Trial {
-      field: field.parse(large),
-      buffer: 3,
-      varieties: varieties.parse(longer),
-      seeds_per_plot: 7,
-    }
-
-    wishes = Wishes { block_size: 5, replicates: 4, references_per_block: 2 }
-    made = design.design(trial, wishes, :columns, 9)
-    parts = [field_map.draw(made), labels.sheet(made), report.write(made, wishes, 9)]
-    expect run == CommandResult { stdout: parts.join("\n") }
   })
 }
 
@@ -192,11 +236,7 @@ test "the map, the labels and the report agree on every packet" (random_seed: In
   })
 }
 
-fn zone_table(rows: Str) -> CommandResult {
-  CommandResult {
-    stdout: "zone,treatment,references,others,missing,spare {rows} ".replace(" ", "\n"),
-  }
-}
+// ---- Zones ----
 
 test "each zone has every variety, if there's seed and ground" with scenarios {
   with_tool(() => {
@@ -302,6 +342,95 @@ test "the zones can't be printed unless they're given" with scenarios {
     expect run.exit_code == 2 and run.stdout == "" and run.stderr.contains("needs --zones")
   })
 }
+
+// ---- References in zones ----
+
+// Each treatment has this many rows, split into two zones, and each of the others has 400 seeds.
+fn side_by_side(
+  rows: Size,
+  widths: (Size, Size),
+  between: Str,
+  reference_seeds: [Int],
+  others: Size,
+) -> Inputs {
+  watered = "A".repeat(widths.0) + "B".repeat(widths.1) + "/"
+  dry = watered.replace("A", "P").replace("B", "Q")
+  letters = watered.repeat(rows) + between + "/" + dry.repeat(rows)
+  list = list_of(reference_seeds, List.filled(others, 400))
+  in_zones(letters, list, "--seeds-per-plot 20 --random-seed 1")
+}
+
+test "replicates give way when a zoned trial's references run out" with scenarios {
+  with_tool(() => {
+    inputs = Inputs {
+      field: "WWDD/WWdD/WWdD/WWDD/WWDD/WWDd/WWDD/WWdD/WWDD",
+      list: list_of([4, 4], [4]),
+      zones: "AANN/".repeat(3) + "EERR/".repeat(5) + "IIVV",
+      options: "--seeds-per-plot 1 --random-seed 1 --replicates 3",
+    }
+
+    expect inputs.run().stdout.starts_with("FIELD MAP")
+    expect inputs.run("--lost 9,1") == refusal(2, "--lost: no packet was meant for row 9, column 1")
+  })
+}
+
+test "replicates give way when references run out in blocks of two" with scenarios {
+  with_tool(() => {
+    letters = "AAAAABCDD/".repeat(3) + "NNNNNOPQQ/".repeat(3)
+    inputs = in_zones(letters, list_of([5, 7, 500], [20]), "--seeds-per-plot 1 --random-seed 1")
+    run = inputs.run("--block-size 2 --replicates 4 --references-per-block 2")
+    expect run.stdout.starts_with("FIELD MAP")
+  })
+}
+
+test "a smaller zone keeps its references, though the zones could be more even" with scenarios {
+  with_tool(() => {
+    (track, options) = (".".repeat(24), "--references-per-block 2 --print zones")
+
+    // The second list has just the seed for these plots.
+    for seeds in [[2000, 2000, 2000], [160, 140, 140]] {
+      expect side_by_side(2, (8, 16), track, seeds, 37).run(options)
+        == zone_table("A,watered,3,13,24,0 B,watered,8,24,13,0 P,dry,3,13,24,0 Q,dry,8,24,13,0")
+    }
+
+    expect side_by_side(11, (8, 16), track, [20000, 20000, 20000], 199).run(options) == zone_table(
+      "A,watered,21,67,132,0 B,watered,44,132,67,0 P,dry,21,67,132,0 Q,dry,44,132,67,0"
+    )
+  })
+}
+
+test "all but one block of each treatment has two references, on ground that's one plot short"
+    with scenarios {
+  with_tool(() => {
+    options = "--references-per-block 2 --print report"
+    run = side_by_side(12, (10, 14), "", [20000, 20000, 20000], 197).run(options)
+    rows = run.stdout.lines().map(line => line.words().list().join(" "))
+    expect rows.filter(row => row.starts_with("with "))
+      == ["with 1 reference 1 1", "with 2 references 32 32", "with 1 plot 197 197"]
+  })
+}
+
+test "a reference's two plots aren't in one zone while another has spare ground" with scenarios {
+  with_tool(() => {
+    letters = "AAAAA/".repeat(7) + "BBBBB/".repeat(6) + "PPPPP/".repeat(8) + "QQQQQ/".repeat(5)
+    list = list_of(List.filled(5, 2000), List.filled(15, 400))
+    inputs = in_zones(letters, list, "--seeds-per-plot 20 --random-seed 1 --block-size 6")
+    expect inputs.run("--print zones")
+      == zone_table("A,watered,5,15,0,15 B,watered,5,15,0,5 P,dry,5,15,0,15 Q,dry,5,15,0,5")
+  })
+}
+
+test "two references with four packets each are both in all four zones" with scenarios {
+  with_tool(() => {
+    inputs = side_by_side(4, (16, 16), ".".repeat(32), [80, 80], 40)
+    expect inputs.run("--print zones")
+      == zone_table("A,watered,2,40,0,22 B,watered,2,40,0,22 P,dry,2,40,0,22 Q,dry,2,40,0,22")
+    balance = inputs.run("--print report").stdout
+    expect balance.lines().count(line => line.contains("*") and line.ends_with("ABPQ")) == 2
+  })
+}
+
+// ---- Lost plots ----
 
 test "the CSV leaves out lost plots, in whatever order and however often they're named"
     with scenarios {
@@ -516,119 +645,5 @@ test "losing the last link between blocks exits with 1" with scenarios {
       == refused_loss("the watered blocks would no longer all be linked")
     expect small.run("--lost 4,1 --lost 4,2 --lost 4,5 --lost 5,3")
       == refused_loss("the dry blocks would no longer all be linked")
-  })
-}
-
-// The small trial's field with another list, where a seed sows a plot.
-fn listing(rows: Str) -> Inputs {
-  Inputs { ..small, list: rows, options: "--seeds-per-plot 1 --random-seed 1" }
-}
-
-test "ditto marks that would swallow a variety exit with 2" with scenarios {
-  with_tool(() => {
-    run = listing("variety,seeds,reference,notes\nA,4,,from Niger\nB,4,,\"\nC,4,,\"\nD,4,,\n").run()
-    expect run.exit_code == 2 and run.stdout == ""
-    expect run.stderr.contains("list.csv: line 3: ") and run.stderr.contains("quote mark")
-  })
-}
-
-test "a note may have a line break or a quote mark, and a dash isn't a space" with scenarios {
-  with_tool(() => {
-    rows = "variety,seeds,reference,notes\nPI-1,4,,\"from Niger,\nearly, tall\"\n"
-      + "PI\u{2010}2,4,,\"12\"\" tall\"\nPI 1,4,,\nPI1,4,,\n"
-    expect Inputs { ..listing(rows), zones: small_zones }.run("--print zones")
-      == zone_table("A,watered,0,4,0,1 B,watered,0,4,0,1 C,dry,0,4,0,1 D,dry,0,4,0,1")
-  })
-}
-
-test "a name that's pasted again with another hyphen exits with 2" with scenarios {
-  with_tool(() => {
-    expect listing("variety,seeds,reference\nPI-1,4,\nB,4,\nPI\u{2010}1,4,\n").run()
-      == refusal(2, "list.csv: line 4: this variety is already in the list")
-  })
-}
-
-test "replicates give way when a zoned trial's references run out" with scenarios {
-  with_tool(() => {
-    inputs = Inputs {
-      field: "WWDD/WWdD/WWdD/WWDD/WWDD/WWDd/WWDD/WWdD/WWDD",
-      list: list_of([4, 4], [4]),
-      zones: "AANN/".repeat(3) + "EERR/".repeat(5) + "IIVV",
-      options: "--seeds-per-plot 1 --random-seed 1 --replicates 3",
-    }
-
-    expect inputs.run().stdout.starts_with("FIELD MAP")
-    expect inputs.run("--lost 9,1") == refusal(2, "--lost: no packet was meant for row 9, column 1")
-  })
-}
-
-test "replicates give way when references run out in blocks of two" with scenarios {
-  with_tool(() => {
-    letters = "AAAAABCDD/".repeat(3) + "NNNNNOPQQ/".repeat(3)
-    inputs = in_zones(letters, list_of([5, 7, 500], [20]), "--seeds-per-plot 1 --random-seed 1")
-    run = inputs.run("--block-size 2 --replicates 4 --references-per-block 2")
-    expect run.stdout.starts_with("FIELD MAP")
-  })
-}
-
-// Each treatment has this many rows, split into two zones, and each of the others has 400 seeds.
-fn side_by_side(
-  rows: Size,
-  widths: (Size, Size),
-  between: Str,
-  reference_seeds: [Int],
-  others: Size,
-) -> Inputs {
-  watered = "A".repeat(widths.0) + "B".repeat(widths.1) + "/"
-  dry = watered.replace("A", "P").replace("B", "Q")
-  letters = watered.repeat(rows) + between + "/" + dry.repeat(rows)
-  list = list_of(reference_seeds, List.filled(others, 400))
-  in_zones(letters, list, "--seeds-per-plot 20 --random-seed 1")
-}
-
-test "a smaller zone keeps its references, though the zones could be more even" with scenarios {
-  with_tool(() => {
-    (track, options) = (".".repeat(24), "--references-per-block 2 --print zones")
-
-    // The second list has just the seed for these plots.
-    for seeds in [[2000, 2000, 2000], [160, 140, 140]] {
-      expect side_by_side(2, (8, 16), track, seeds, 37).run(options)
-        == zone_table("A,watered,3,13,24,0 B,watered,8,24,13,0 P,dry,3,13,24,0 Q,dry,8,24,13,0")
-    }
-
-    expect side_by_side(11, (8, 16), track, [20000, 20000, 20000], 199).run(options) == zone_table(
-      "A,watered,21,67,132,0 B,watered,44,132,67,0 P,dry,21,67,132,0 Q,dry,44,132,67,0"
-    )
-  })
-}
-
-test "all but one block of each treatment has two references, on ground that's one plot short"
-    with scenarios {
-  with_tool(() => {
-    options = "--references-per-block 2 --print report"
-    run = side_by_side(12, (10, 14), "", [20000, 20000, 20000], 197).run(options)
-    rows = run.stdout.lines().map(line => line.words().list().join(" "))
-    expect rows.filter(row => row.starts_with("with "))
-      == ["with 1 reference 1 1", "with 2 references 32 32", "with 1 plot 197 197"]
-  })
-}
-
-test "a reference's two plots aren't in one zone while another has spare ground" with scenarios {
-  with_tool(() => {
-    letters = "AAAAA/".repeat(7) + "BBBBB/".repeat(6) + "PPPPP/".repeat(8) + "QQQQQ/".repeat(5)
-    list = list_of(List.filled(5, 2000), List.filled(15, 400))
-    inputs = in_zones(letters, list, "--seeds-per-plot 20 --random-seed 1 --block-size 6")
-    expect inputs.run("--print zones")
-      == zone_table("A,watered,5,15,0,15 B,watered,5,15,0,5 P,dry,5,15,0,15 Q,dry,5,15,0,5")
-  })
-}
-
-test "two references with four packets each are both in all four zones" with scenarios {
-  with_tool(() => {
-    inputs = side_by_side(4, (16, 16), ".".repeat(32), [80, 80], 40)
-    expect inputs.run("--print zones")
-      == zone_table("A,watered,2,40,0,22 B,watered,2,40,0,22 P,dry,2,40,0,22 Q,dry,2,40,0,22")
-    balance = inputs.run("--print report").stdout
-    expect balance.lines().count(line => line.contains("*") and line.ends_with("ABPQ")) == 2
   })
 }
