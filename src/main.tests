@@ -157,6 +157,33 @@ test "a name that's pasted again with another hyphen exits with 2" with scenario
   })
 }
 
+test "a spreadsheet's list is read as it's saved, and the CSV is safe to open in one"
+    with scenarios {
+  with_tool(() => {
+    stdout = """
+      \u{feff}packet,row,column,treatment,block,number,variety,reference,seeds,layout
+      1,1,1,watered,W1,2,"Añil, early",no,10,Ld51d5411
+      2,4,1,dry,D1,1,Sahel,yes,10,Ld51d5411
+      3,5,2,dry,D2,1,Sahel,yes,10,Ld51d5411
+      "4","4","2","dry","D1","3","'=B73","no","10","Ld51d5411"
+      5,2,2,watered,W2,1,Sahel,yes,10,Ld51d5411
+      6,1,2,watered,W1,1,Sahel,yes,10,Ld51d5411
+      "7","1","3","watered","W1","3","'=B73","no","10","Ld51d5411"
+      8,2,3,watered,W2,2,"Añil, early",no,10,Ld51d5411
+      9,4,3,dry,D1,2,"Añil, early",no,10,Ld51d5411
+      10,5,3,dry,D2,2,"Añil, early",no,10,Ld51d5411
+
+      """
+    run = Inputs {
+      field: "WWW/WWW/.../DDD/DDD/",
+      list: "Seeds;origin;Variety;Reference\r\n200;Niger;Sahel;YES\r\n40;Peru;Añil, early;\r\n"
+        + ";;;\r\n29;;=B73;no\r\n",
+    }.run("--plant-along columns --print csv")
+
+    expect run == CommandResult { stdout }
+  })
+}
+
 // ---- Too little seed or ground ----
 
 test "a variety that's left out is named" with scenarios {
@@ -178,6 +205,23 @@ test "a trial that can't be laid out exits with 1, and prints no map" with scena
     expect Inputs { ..usual, list: list_of([], [20, 20, 20, 20]) }.run() == refusal(
       1,
       "linking the blocks takes 2 extra plots, and there's seed for 0. Try larger blocks or fewer seeds per plot",
+    )
+  })
+}
+
+test "a refusal gives the room that the buffer leaves, or the seed that's spare" with scenarios {
+  with_tool(() => {
+    ground = "WWWWW/WWWWW/WWWWW/DDDDD/DDDDD/DDDDD/"
+    cramped = Inputs { field: ground, list: list_of([500], [40, 40, 40, 40]) }
+    expect cramped.run("--block-size 3 --buffer 2") == refusal(
+      1,
+      "the watered ground has room for 5 plots, too few to hold 5 varieties and link their blocks. Try fewer varieties, larger blocks or a narrower buffer",
+    )
+
+    scarce = Inputs { field: ground, list: list_of([], [39, 20, 20, 20, 20]) }
+    expect scarce.run("--block-size 3") == refusal(
+      1,
+      "linking the blocks takes 2 extra plots, and there's seed for 1. Try larger blocks or fewer seeds per plot",
     )
   })
 }
@@ -233,6 +277,31 @@ test "the map, the labels and the report agree on every packet" (random_seed: In
       expect balance.lines().last_items(5)[index].words().list().join(" ")
         == "{number} {name} {watered} {own.size - watered} {seeds} {sown} {seeds - sown}"
     }
+  })
+}
+
+test "a spare row above the first packet takes no pass" with scenarios {
+  with_tool(() => {
+    stdout = """
+      packet,row,column,treatment,block,number,variety,reference,seeds,layout
+      1,2,1,watered,W1,2,PI-1,no,10,L07f911c7
+      2,2,2,watered,W1,1,Sahel,yes,10,L07f911c7
+      3,2,3,watered,W1,3,PI-2,no,10,L07f911c7
+      4,2,4,watered,W2,1,Sahel,yes,10,L07f911c7
+      5,2,5,watered,W2,4,PI-3,no,10,L07f911c7
+      6,4,5,dry,D2,1,Sahel,yes,10,L07f911c7
+      7,4,4,dry,D2,3,PI-2,no,10,L07f911c7
+      8,4,3,dry,D1,4,PI-3,no,10,L07f911c7
+      9,4,2,dry,D1,1,Sahel,yes,10,L07f911c7
+      10,4,1,dry,D1,2,PI-1,no,10,L07f911c7
+
+      """
+    run = Inputs {
+      field: "....WW..../WWWWWWWWWW/........../DDDDDDDDDD/",
+      list: list_of([200], [20, 20, 20]),
+    }.run("--block-size 4 --print csv")
+
+    expect run == CommandResult { stdout }
   })
 }
 
@@ -298,6 +367,110 @@ test "a link may be in another zone" with scenarios {
     }.run("--block-size 3 --replicates 1 --print zones")
 
     expect run == zone_table("A,watered,0,3,2,1 B,watered,0,3,2,1 C,dry,0,3,2,1 D,dry,0,3,2,1")
+  })
+}
+
+// Zone E is all buffer, and PI-5 has too little seed.
+const five_zones = Inputs {
+  field: "WWWwWWWW/WWWWWWWW/WWWWWWWW/DDDDDDDD/DDDDDDDD/DDDDDDD./",
+  list: list_of([500, 40], [40, 40, 30, 20, 19, 60, 45]),
+  zones: "AAA.BBBB/AAAABBBB/EEEEEEEE/CCCCDDDD/CCCCDDDD/CCCCDDD./",
+}
+
+const five_zones_warning =
+  "drought-layout: left out PI-5, which has too little seed for two plots\n"
+
+test "the map's key gives each zone's blocks, even if it has none" with scenarios {
+  with_tool(() => {
+    stdout = """
+      FIELD MAP, layout L1e219df0
+
+           column
+      row  1  2  3  4  5  6  7  8
+           W1------    W3---------
+        1  5  3  4  x  9  8  4  1*
+           W2------ W1 W4---------
+        2  8  2* 9  1* 2* 6  1* 3
+
+        3  ~  ~  ~  ~  ~  ~  ~  ~
+
+        4  ~  ~  ~  ~  ~  ~  ~  ~
+           D1--------- D3---------
+        5  1* 9  6  3  2* 4  3  9
+           D2--------- D4------
+        6  1* 4  2* 8  5  1* 8  .
+
+      Each plot shows its variety's number, under the name of its block.
+      W watered   D dry   * reference   ~ buffer   x unusable   o spare   . outside the zones
+
+      zone A, watered: blocks W1 to W2
+      zone B, watered: blocks W3 to W4
+      zone C, dry: blocks D1 to D2
+      zone D, dry: blocks D3 to D4
+      zone E, watered: no blocks
+
+      1*  Sahel  2*  Oro   3  PI-1  4  PI-2
+      5   PI-3   6   PI-4  8  PI-6  9  PI-7
+
+      """
+    run = five_zones.run("--block-size 4 --print map")
+    expect run == CommandResult { stdout, stderr: five_zones_warning }
+  })
+}
+
+test "the report gives each zone's figures and each variety's zones" with scenarios {
+  with_tool(() => {
+    stdout = """
+      BALANCE REPORT, layout L1e219df0
+
+      Random seed 7, seeds per plot 10, buffer 1
+      Asked for: block size 4, replicates 2, references per block 1
+      Varieties included: 8 of 9
+
+                                            watered    dry
+      Plots sown                                 15     15
+      Spare plots                                 0      0
+      Buffer plots                                8      8
+      Blocks                                      4      4
+        of 3 plots                                1      1
+        of 4 plots                                3      3
+        with 1 reference                          3      3
+        with 2 references                         1      1
+      Most links needed to join two blocks        2      2
+      Varieties other than references             6      6
+        with 1 plot                               2      2
+        with 2 plots                              4      4
+      Pairs of varieties                         28     28
+        sharing no block                         10     10
+        sharing 1 block                          15     15
+        sharing 2 blocks                          3      3
+      Efficiency factor (at most 1)           0.755  0.737
+
+      Pairs sharing a block under both treatments: 14
+
+      Plots in each zone, and the varieties that it lacks
+      zone  treatment  references  others  missing  spare
+      A     watered             2       5        1      0
+      B     watered             3       5        1      0
+      C     dry                 3       5        1      0
+      D     dry                 2       5        1      0
+      E     watered             0       0        6      0
+
+      Plots and seed of each variety
+      no.  variety  watered  dry  seeds  sown  left  zones
+      1*   Sahel          3    3    500    60   440  ABCD
+      2*   Oro            2    2     40    40     0  ABCD
+      3    PI-1           2    2     40    40     0  ABCD
+      4    PI-2           2    2     40    40     0  ABCD
+      5    PI-3           1    1     30    20    10  AD
+      6    PI-4           1    1     20    20     0  BC
+      7    PI-5           0    0     19     0    19  -      left out: too little seed for two plots
+      8    PI-6           2    2     60    40    20  ABCD
+      9    PI-7           2    2     45    40     5  ABCD
+
+      """
+    run = five_zones.run("--block-size 4 --print report")
+    expect run == CommandResult { stdout, stderr: five_zones_warning }
   })
 }
 
@@ -635,6 +808,8 @@ test "losing a variety's last plot under a treatment exits with 1" with scenario
         == refused_loss("without row 1, column 3, PI-3 would have no watered plot")
     }
 
+    expect small.run("--lost 5,4 --lost 4,1")
+      == refused_loss("without row 4, column 1, PI-2 would have no dry plot")
     expect small.run("{dry} --lost 2,1").exit_code == 2
   })
 }
@@ -642,6 +817,8 @@ test "losing a variety's last plot under a treatment exits with 1" with scenario
 test "losing the last link between blocks exits with 1" with scenarios {
   with_tool(() => {
     expect small.run("--lost 1,1 --lost 1,2 --lost 2,5 --lost 2,3")
+      == refused_loss("the watered blocks would no longer all be linked")
+    expect small.run("--lost 1,3 --lost 1,4 --lost 1,5 --lost 2,4")
       == refused_loss("the watered blocks would no longer all be linked")
     expect small.run("--lost 4,1 --lost 4,2 --lost 4,5 --lost 5,3")
       == refused_loss("the dry blocks would no longer all be linked")
