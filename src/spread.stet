@@ -3,95 +3,12 @@
 // Each change returns a new Spread, or none if its plots couldn't be dealt into linked blocks with
 // only references repeated in a zone.
 
-import ./allocation
 import ./blocks { Site }
 import ./field { Treatment }
 import ./linking { Sowing }
+import ./share { Quota, Share }
 import ./trial { Trial, Wishes }
 import ./zones { Zones }
-
-// One zone's ground, and the plots that it's been given.
-pub type Share {
-  pub readonly site: Frozen<Site>,
-  pub readonly plot_counts: List<Size>,
-  pub readonly references: Int = 0,
-  pub readonly others: Int = 0,
-  pub readonly room_for_others: Int,  // if every block is to have its references
-  references_per_block: Int,
-  plot_limit: Int,
-}
-
-fn Share.new(take site: Site, variety_count: Size, references_per_block: Int) -> Share {
-  var room_for_others = 0
-  for plots in 0..=site.capacity() {
-    room_for_others =
-      max(room_for_others, plots - site.references_wanted(plots, references_per_block))
-  }
-
-  Share {
-    plot_counts: List.filled(variety_count, Size(0)),
-    room_for_others,
-    references_per_block,
-    plot_limit: site.capacity(),
-    site: Frozen.of(site),
-  }
-}
-
-pub fn Share.total(self) -> Int { @references + @others }
-
-pub fn Share.is_full(self) -> Bool { @total() >= @plot_limit }
-
-fn Share.block_sizes(self) -> List<Int> { @site.block_sizes(@total()) }
-
-pub fn Share.block_count(self) -> Int { @block_sizes().size }
-
-pub fn Share.has_lone_plot(self) -> Bool { @block_sizes().has(1) }
-
-// Whether one more plot would fit with no more blocks.
-pub fn Share.has_gap(self) -> Bool { @site.room_opened(@total()) > @total() }
-
-pub fn Share.next_block_room(self) -> Int {
-  opened = @site.room_opened(@total())
-  @site.room_opened(opened + 1) - opened
-}
-
-// Whether the blocks would be short of references once `coming` more plots are sown. That allows
-// for one more plot if they have a gap, since a small zone may have nothing but a reference to fill
-// it.
-pub fn Share.lacks_reference(self, coming: Size) -> Bool {
-  plots = min(@total() + coming + 1, @site.room_opened(@total() + coming))
-  @references < @site.references_wanted(plots, @references_per_block)
-}
-
-// The references that one block will have, and those that it should have.
-data Quota { has: Int, wants: Int }
-
-// The search for balance spreads a zone's references evenly over its blocks, and gives one a
-// block's last plot only if it has to.
-fn Share.quotas(self) -> List<Quota> {
-  var quotas = List<Quota>(), places = List<(Bool, Int, Size)>()
-  for block, size in @block_sizes() {
-    quotas.push(Quota { has: 0, wants: min(@references_per_block, size - 1) })
-    for place in 1..=size { places.push((place == size, place, block)) }
-  }
-
-  places.sort()
-  for (_, _, block) in places[..@references] { quotas[block].has += 1 }
-  quotas
-}
-
-pub fn Share.most_in_a_block(self) -> Int { @quotas().map(quota => quota.has).max() else 0 }
-
-// Returns none if no block is short of references.
-pub fn Share.fewest_in_a_short_block(self) -> Int? {
-  @quotas().filter(quota => quota.has < quota.wants).map(quota => quota.has).min()
-}
-
-// For each block that has fewer references than were asked for, how many it lacks. That counts a
-// block that's too small for them, so that nothing is gained by cutting the blocks smaller.
-pub fn Share.shortfalls(self) -> List<Int> {
-  @quotas().map(quota => @references_per_block - quota.has).filter(lacking => lacking > 0)
-}
 
 // The shares are in letter order.
 pub type Spread { pub readonly shares: List<Share>, is_reference: List<Bool> }
@@ -134,26 +51,14 @@ pub fn Spread.lag(self) -> Int {
   quotas.sum(quota => max(min(quota.wants, most - 1) - quota.has, 0))
 }
 
-pub fn Spread.limit_plots(edit self, zone: Size, limit: Int) {
-  require limit >= @shares[zone].total()
-
-  @shares[zone].plot_limit = limit
-}
+pub fn Spread.limit_plots(edit self, zone: Size, limit: Int) { @shares[zone].limit_plots(limit) }
 
 pub fn Spread.lift_limits(edit self) {
-  for edit share in @shares { share.plot_limit = share.site.capacity() }
+  for edit share in @shares { share.limit_plots(share.site.capacity()) }
 }
 
 fn Spread.count(edit self, variety: Size, zone: Size, change: Int) {
-  edit share = @shares[zone]
-  share.plot_counts[variety] += change
-  if @is_reference[variety] { share.references += change } else { share.others += change }
-}
-
-// A variety with one plot fits wherever there's room.
-fn Spread.can_fill(self, zone: Size) -> Bool {
-  share = @shares[zone]
-  allocation.can_fill(share.block_sizes(), share.plot_counts.filter(count => count > 1))
+  @shares[zone].count(variety, @is_reference[variety], change)
 }
 
 fn Spread.can_link(self) -> Bool {
@@ -173,7 +78,7 @@ pub fn Spread.with_plot(self, variety: Size, zone: Size) -> Spread? {
   if not @can_take(variety, zone) { return none }
   var changed = copy self
   changed.count(variety, zone, 1)
-  if changed.can_fill(zone) { changed } else { none }
+  if changed.shares[zone].can_fill() { changed } else { none }
 }
 
 // Moves the non-reference variety with the fewest plots, since it's least likely to be a link.
@@ -205,7 +110,8 @@ pub fn Spread.evening_moves(self) -> List<Move> {
 }
 
 fn Spread.is_sound(self, changed_zones: [Size]) -> Bool {
-  changed_zones.all(zone => @can_fill(zone) and not @shares[zone].has_lone_plot()) and @can_link()
+  changed_zones.all(zone => @shares[zone].can_fill() and not @shares[zone].has_lone_plot())
+    and @can_link()
 }
 
 // Moves one non-reference plot.
