@@ -1,4 +1,12 @@
 // One zone's ground, the plots that it's been given, and the blocks that they would form.
+//
+// A zone can have too few references in three senses, and the maps depend on which is used where.
+// They differ on small blocks. If three per block are asked for, this is how many each expects:
+//
+//   plots in the block                     1  2  3  4 or more
+//   due, while plots are handed out        1  1  2  3
+//   short, in a finished plan              0  1  2  3
+//   below request, to compare two plans    3  3  3  3
 
 import ./allocation
 import ./blocks { Site }
@@ -63,23 +71,27 @@ pub fn Share.next_block_room(self) -> Int {
   @site.room_opened(opened + 1) - opened
 }
 
-// Whether the blocks would be short of references once `coming` more plots are sown. That allows
-// for one more plot if they have a gap, since a small zone may have nothing but a reference to fill
-// it.
-pub fn Share.lacks_reference(self, coming: Size) -> Bool {
+// Whether the zone's next plot should be a reference, given that `coming` more plots will be sown.
+// This guides the handing out of plots, so it looks at the zone's total, and counts a block that
+// has only just been opened. It allows for one more plot if the blocks have a gap, since a small
+// zone may have nothing but a reference to fill it.
+pub fn Share.is_reference_due(self, coming: Size) -> Bool {
   plots = min(@total() + coming + 1, @site.room_opened(@total() + coming))
   @references < @site.references_wanted(plots, @references_per_block)
 }
 
-// The references that one block will have, and those that it should have.
-pub data Quota { has: Int, wants: Int }
+// The references that one block will have, and the number that's enough for its size.
+pub data Quota { has: Int, enough: Int }
+
+// This is the sense of "short" in NOTES.md: a block keeps one plot for some other variety.
+fn Quota.is_short(self) -> Bool { @has < @enough }
 
 // The search for balance spreads a zone's references evenly over its blocks, and gives one a
 // block's last plot only if it has to.
 pub fn Share.quotas(self) -> List<Quota> {
   var quotas = List<Quota>(), places = List<(Bool, Int, Size)>()
   for block, size in @block_sizes() {
-    quotas.push(Quota { has: 0, wants: min(@references_per_block, size - 1) })
+    quotas.push(Quota { has: 0, enough: min(@references_per_block, size - 1) })
     for place in 1..=size { places.push((place == size, place, block)) }
   }
 
@@ -92,11 +104,12 @@ pub fn Share.most_in_a_block(self) -> Int { @quotas().map(quota => quota.has).ma
 
 // Returns none if no block is short of references.
 pub fn Share.fewest_in_a_short_block(self) -> Int? {
-  @quotas().filter(quota => quota.has < quota.wants).map(quota => quota.has).min()
+  @quotas().filter(quota => quota.is_short()).map(quota => quota.has).min()
 }
 
-// For each block that has fewer references than were asked for, how many it lacks. That counts a
-// block that's too small for them, so that nothing is gained by cutting the blocks smaller.
-pub fn Share.shortfalls(self) -> List<Int> {
-  @quotas().map(quota => @references_per_block - quota.has).filter(lacking => lacking > 0)
+// For each block that has fewer references than were asked for, how many fewer. This compares two
+// ways of cutting the blocks, so it counts a block that's too small to be short. Otherwise it would
+// seem a gain to cut them smaller.
+pub fn Share.below_request(self) -> List<Int> {
+  @quotas().map(quota => @references_per_block - quota.has).filter(fewer => fewer > 0)
 }

@@ -41,14 +41,14 @@ pub fn Spread.zones_by<K: Ordered>(self, key: fn(Size, Share) -> K) -> List<Size
 
 fn Spread.quotas(self) -> List<Quota> { @shares.flat_map(share => share.quotas()) }
 
-pub fn Spread.shortfalls(self) -> List<Int> { @shares.flat_map(share => share.shortfalls()) }
+pub fn Spread.below_request(self) -> List<Int> { @shares.flat_map(share => share.below_request()) }
 
 // How many more references it would take for no block that's short of them to have two fewer than
 // another block.
 pub fn Spread.lag(self) -> Int {
   quotas = @quotas()
   most = quotas.map(quota => quota.has).max() else 0
-  quotas.sum(quota => max(min(quota.wants, most - 1) - quota.has, 0))
+  quotas.sum(quota => max(min(quota.enough, most - 1) - quota.has, 0))
 }
 
 pub fn Spread.limit_plots(edit self, zone: Size, limit: Int) { @shares[zone].limit_plots(limit) }

@@ -17,6 +17,21 @@ test "a zone has blocks on its own ground, and keeps room for their references" 
   expect shares.map(share => (share.plot_limit, share.room_for_others)) == [(7, 4), (3, 2)]
 }
 
+test "a block with a reference in every plot but one isn't short, though it's below request" {
+  trial = zoned_trial("AA.PP", [9, 9, 9], [9])
+  wishes = Wishes { block_size: 4, replicates: 1, references_per_block: 3 }
+  var spread = Spread(trial, trial.zones else panic("it has zones"), :watered, wishes)
+
+  // A block that has only just been opened is due a reference, but isn't short.
+  spread.count(3, 0, 1)
+  expect spread.shares[0].is_reference_due(coming: 0)
+  expect spread.shares[0].fewest_in_a_short_block() is none and spread.below_request() == [3]
+
+  spread.count(0, 0, 1)
+  expect not spread.shares[0].is_reference_due(coming: 0)
+  expect spread.shares[0].fewest_in_a_short_block() is none and spread.below_request() == [2]
+}
+
 test "only a reference is repeated in a zone, and only in another block" {
   drawing = "AAAAAABB"
   expect sown(drawing, "012").with_plot(0, 0) == sown(drawing, "0012")

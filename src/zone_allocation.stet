@@ -51,7 +51,7 @@ Planner is Spender {
       while attempt.plan.add_reference(treatment, zone, coming: 1) {}
 
       share = attempt.plan.spread(treatment).shares[zone]
-      if share.is_full() and share.lacks_reference(coming: 0) { continue }
+      if share.is_full() and share.is_reference_due(coming: 0) { continue }
       if attempt.plan.stock.plots(variety, treatment) >= round
           or attempt.plan.try_add(treatment, variety, zone) {
         @plan = take attempt.plan
@@ -96,8 +96,8 @@ fn Planner.try_both_moves(edit self, treatment: Treatment, move: Move, its_move:
       .max_by(variety => counts[variety])
     else return false
   moved = @plan.spread(treatment).with_both_moves(move, reference, its_move) else return false
-  was_short = @plan.spread(treatment).shares[move.to].lacks_reference(coming: 0)
-  if moved.shares[move.to].lacks_reference(coming: 0) and not was_short { return false }
+  was_due = @plan.spread(treatment).shares[move.to].is_reference_due(coming: 0)
+  if moved.shares[move.to].is_reference_due(coming: 0) and not was_due { return false }
   if @plan.has_seed_for_blocks(treatment) and moved.lag() > @plan.spread(treatment).lag() {
     return false
   }

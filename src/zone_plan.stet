@@ -67,11 +67,11 @@ pub fn ZonePlan.has_turn(self, reference: Size, treatment: Treatment, zone: Size
   @references.all(other => counts[other] >= counts[reference] or @stock.packets_left(other) == 0)
 }
 
-// Adds a reference if the zone's blocks would be short of them once `coming` more plots are sown.
+// Adds a reference if one is due in the zone, given that `coming` more plots will be sown.
 pub fn ZonePlan.add_reference(edit self, treatment: Treatment, zone: Size, coming: Size) -> Bool {
   share = @spread(treatment).shares[zone]
   if share.is_full() { return false }
-  share.lacks_reference(coming)
+  share.is_reference_due(coming)
     and @references_in_turn(treatment, zone).first() is some(variety)
     and @try_add(treatment, variety, zone)
 }

@@ -56,7 +56,7 @@ fn try_placing(edit plan: ZonePlan, treatment: Treatment, placing: Placing) -> B
 
   placed = attempt.spread(treatment).with_reference(placing) else return false
   is_better = if placing.donor is none {
-    placed.shortfalls().sum() < plan.spread(treatment).shortfalls().sum()
+    placed.below_request().sum() < plan.spread(treatment).below_request().sum()
   } else {
     placed.lag() < plan.spread(treatment).lag()
   }
@@ -103,18 +103,24 @@ fn supply_one_block(edit plan: ZonePlan, treatment: Treatment) -> Bool {
   false
 }
 
-// Whether moving a reference leaves more blocks short, whichever blocks it leaves and joins.
-// Sharing each zone's references evenly can add one, where it could have left a block that was
-// short anyway, or filled a block's last gap.
-fn leaves_more_short(before: Spread, after: Spread, donor: Size, zone: Size) -> Bool {
-  (had, has) = (before.shortfalls(), after.shortfalls())
-  had_a_choice =
-    not before.shares[donor].shortfalls().is_empty() or before.shares[zone].shortfalls().has(1)
-  has.size > had.size and (has.sum() > had.sum() or not had_a_choice)
+// Whether moving a reference from `donor` to `zone` has to leave more blocks below request,
+// whichever blocks it leaves and joins.
+fn puts_more_below_request(before: Spread, after: Spread, donor: Size, zone: Size) -> Bool {
+  (was_below, is_below) = (before.below_request(), after.below_request())
+  if is_below.size <= was_below.size { return false }
+
+  // More references are missing in all, as when the move opens a block.
+  if is_below.sum() > was_below.sum() { return true }
+
+  // No more are missing, but they're missing from more blocks. If a choice of blocks would have
+  // avoided that, it comes of spreading each zone's references evenly, and the move isn't to blame.
+  could_leave_a_block_below = not before.shares[donor].below_request().is_empty()
+  could_complete_a_block = before.shares[zone].below_request().has(1)
+  not (could_leave_a_block_below or could_complete_a_block)
 }
 
 // Moves a plot of a reference that has several in one zone, to spare ground in a sown zone that has
-// none. Returns false if every such move would leave more blocks short of references.
+// none. Returns false if every such move would leave more blocks below request.
 fn scatter_one_plot(edit plan: ZonePlan, treatment: Treatment) -> Bool {
   before = plan.spread(treatment)
   for reference in plan.references {
@@ -124,7 +130,7 @@ fn scatter_one_plot(edit plan: ZonePlan, treatment: Treatment) -> Bool {
         if counts[zone] > 0 or share.total() == 0 { continue }
         placing = Placing { reference, donor, zone, room_in: zone, dropped: none }
         moved = before.with_reference(placing) else continue
-        if leaves_more_short(before, moved, donor, zone) { continue }
+        if puts_more_below_request(before, moved, donor, zone) { continue }
         plan.spreads[Int(treatment)] = moved
         return true
       }
