@@ -1,6 +1,7 @@
 // The seed that's been assigned so far in a trial with zones, and the zones that it went to.
 
 import ./field { Treatment }
+import ./spending { Spender }
 import ./spread { Spread }
 import ./stock { Stock }
 import ./trial { Trial, Wishes }
@@ -62,7 +63,7 @@ pub fn ZonePlan.references_in_turn(self, treatment: Treatment, zone: Size) -> Li
 }
 
 // Whether no reference that has seed left has fewer plots in the zone than this one.
-pub fn ZonePlan.has_turn(self, reference: Size, treatment: Treatment, zone: Size) -> Bool {
+fn ZonePlan.has_turn(self, reference: Size, treatment: Treatment, zone: Size) -> Bool {
   counts = @spread(treatment).shares[zone].plot_counts
   @references.all(other => counts[other] >= counts[reference] or @stock.packets_left(other) == 0)
 }
@@ -101,4 +102,50 @@ pub fn ZonePlan.make_up_a_turn(edit self) -> Bool {
   }
 
   false
+}
+
+// A reference only joins a zone that's sown already, and doesn't jump its turn there.
+fn ZonePlan.zones_for_reference(self, treatment: Treatment, variety: Size) -> List<Size> {
+  spread = @spread(treatment)
+  zones = spread.zones_by((_, share) => {
+    (references, capacity) = (share.references + 1, share.site.capacity())
+    crowds_others = capacity - references < min(share.room_for_others, @others.size)
+    (crowds_others, share.plot_counts[variety], F64(references) / F64(capacity))
+  })
+
+  zones.filter(zone => spread.shares[zone].total() > 0 and @has_turn(variety, treatment, zone))
+}
+
+pub ZonePlan is Spender {
+  fn assigned(self) -> read Stock { @stock }
+
+  fn add_missing_reference(edit self, treatment: Treatment) -> Bool {
+    for zone in @spread(treatment).zones_by((_, share) => share.references) {
+      if @add_reference(treatment, zone, coming: 0) { return true }
+    }
+
+    false
+  }
+
+  fn add_replicate(edit self, treatment: Treatment, variety: Size, round: Int) {
+    zones = if @references.has(variety) {
+      @zones_for_reference(treatment, variety)
+    } else {
+      @spread(treatment).zones_by((_, share) => (not share.has_lone_plot(), share.others))
+    }
+
+    for zone in zones {
+      // If this plot would open a block, that block's references come before it.
+      var attempt = copy self
+      while attempt.add_reference(treatment, zone, coming: 1) {}
+
+      share = attempt.spread(treatment).shares[zone]
+      if share.is_full() and share.is_reference_due(coming: 0) { continue }
+      if attempt.stock.plots(variety, treatment) >= round
+          or attempt.try_add(treatment, variety, zone) {
+        self = attempt
+        return
+      }
+    }
+  }
 }
