@@ -74,78 +74,83 @@ fn Spread.can_take(self, variety: Size, zone: Size) -> Bool {
 }
 
 // A repeat links any block that it opens. A variety's first plot doesn't, so it needs a gap.
-pub fn Spread.with_plot(self, variety: Size, zone: Size) -> Spread? {
+pub fn Spread.with_plot(take self, variety: Size, zone: Size) -> Spread? {
   if not @can_take(variety, zone) { return none }
-  var changed = copy self
-  changed.count(variety, zone, 1)
-  if changed.shares[zone].can_fill() { changed } else { none }
+  @count(variety, zone, 1)
+  if @shares[zone].can_fill() { self } else { none }
 }
+
+pub data Route { from: Size, to: Size }
 
 // Moves the non-reference variety with the fewest plots, since it's least likely to be a link.
-fn Spread.shifted(self, from: Size, to: Size) -> Spread? {
+fn Spread.shifted(take self, route: Route) -> Spread? {
   var movers = List<Size>()
-  for variety, count in @shares[from].plot_counts {
-    if count > 0 and not @is_reference[variety] and @can_take(variety, to) { movers.push(variety) }
-  }
-
-  mover = try movers.min_by(variety => @shares.sum(share => share.plot_counts[variety]))
-  var changed = try @with_plot(mover, to)
-  changed.count(mover, from, -1)
-  changed
-}
-
-pub data Move { from: Size, to: Size }
-
-// The moves that would make the zones more even, or give an odd plot to an earlier letter. Those
-// that would help most come first.
-pub fn Spread.evening_moves(self) -> List<Move> {
-  var moves = List<Move>()
-  for to, taker in @shares {
-    for from, giver in reverse @shares {
-      if (giver.others - 1, from) > (taker.others, to) { moves.push(Move { from, to }) }
+  for variety, count in @shares[route.from].plot_counts {
+    if count > 0 and not @is_reference[variety] and @can_take(variety, route.to) {
+      movers.push(variety)
     }
   }
 
-  moves.sorted_by(move => @shares[move.to].others - @shares[move.from].others)
+  mover = try movers.min_by(variety => @shares.sum(share => share.plot_counts[variety]))
+  @count(mover, route.from, -1)
+  @with_plot(mover, route.to)
+}
+
+// The ways for a non-reference plot to make the zones more even, or to give an odd plot to an
+// earlier letter. Those that would help most come first.
+pub fn Spread.evening_routes(self) -> List<Route> {
+  var routes = List<Route>()
+  for to, taker in @shares {
+    for from, giver in reverse @shares {
+      if (giver.others - 1, from) > (taker.others, to) { routes.push(Route { from, to }) }
+    }
+  }
+
+  routes.sorted_by(route => @shares[route.to].others - @shares[route.from].others)
+}
+
+// What can be done with one plot, once the blocks are linked.
+pub type Move =
+  | shift_other(Route)  // `shifted` chooses which non-reference variety goes
+  | shift_reference(reference: Size, Route)
+  | add_reference(reference: Size, zone: Size)
+  | drop_replicate(variety: Size, zone: Size)
+
+fn Move.zones(self) -> List<Size> {
+  match self {
+    :shift_other(route) | :shift_reference(_, route) => [route.from, route.to]
+    :add_reference(_, zone) | :drop_replicate(_, zone) => [zone]
+  }
+}
+
+// Makes the moves as one change, so only their end result has to be linked, with no lone plot.
+pub fn Spread.with_moves(self, moves: [Move]) -> Spread? {
+  var changed = copy self
+
+  // The named varieties leave first, so that any of the moves can use their ground.
+  for move in moves {
+    match move {
+      :shift_reference(reference, route) => changed.count(reference, route.from, -1)
+      :drop_replicate(variety, zone) => changed.count(variety, zone, -1)
+      :shift_other(_) | :add_reference(_, _) => {}
+    }
+  }
+
+  for move in moves {
+    match move {
+      :shift_other(route) => changed = try changed.shifted(route)
+      :shift_reference(reference, route) => changed = try changed.with_plot(reference, route.to)
+      :add_reference(reference, zone) => changed = try changed.with_plot(reference, zone)
+      :drop_replicate(_, _) => {}
+    }
+  }
+
+  if changed.is_sound(moves.flat_map(move => move.zones())) { changed } else { none }
 }
 
 fn Spread.is_sound(self, changed_zones: [Size]) -> Bool {
   changed_zones.all(zone => @shares[zone].can_fill() and not @shares[zone].has_lone_plot())
     and @can_link()
-}
-
-// Moves one non-reference plot.
-pub fn Spread.with_move(self, move: Move) -> Spread? {
-  changed = try @shifted(move.from, move.to)
-  if changed.is_sound([move.from, move.to]) { changed } else { none }
-}
-
-// Moves one non-reference plot and one of this reference, between the same two zones.
-pub fn Spread.with_both_moves(self, move: Move, reference: Size, its_move: Move) -> Spread? {
-  var changed = copy self
-  changed.count(reference, its_move.from, -1)
-  changed = try changed.shifted(move.from, move.to)
-  changed = try changed.with_plot(reference, its_move.to)
-  if changed.is_sound([move.from, move.to]) { changed } else { none }
-}
-
-// A way to give a reference one more plot in a zone.
-pub data Placing {
-  reference: Size,
-  donor: Size?,  // the zone that the plot comes from, unless it's a new one
-  zone: Size,
-  room_in: Size,   // If this is another zone, a non-reference plot moves there to make way.
-  dropped: Size?,  // the variety that gives up its plot in `room_in`, unless spare ground is used
-}
-
-pub fn Spread.with_reference(self, placing: Placing) -> Spread? {
-  Placing { reference, donor, zone, room_in, dropped } = placing
-  var changed = copy self
-  if donor is some(from) { changed.count(reference, from, -1) }
-  if dropped is some(variety) { changed.count(variety, room_in, -1) }
-  if room_in != zone { changed = try changed.shifted(zone, room_in) }
-  changed = try changed.with_plot(reference, zone)
-  if changed.is_sound([zone, room_in, donor else zone]) { changed } else { none }
 }
 
 // Gives a plot to a reference that has far fewer. The blocks can always still be filled and linked.
@@ -167,7 +172,7 @@ pub fn Spread.with_repeat(self, variety: Size, zone: Size) -> Spread? {
   while next < gaps.size {
     for from in 0..@shares.size {
       if gaps.has(from) { continue }
-      moved = spreads[next].shifted(from, gaps[next]) else continue
+      moved = spreads[next].shifted(Route { from, to: gaps[next] }) else continue
       if moved.with_plot(variety, from) is some(done) and done.can_link() { return done }
       gaps.push(from)
       spreads.push(moved)

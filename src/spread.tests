@@ -41,9 +41,9 @@ test "only a reference is repeated in a zone, and only in another block" {
 }
 
 test "a plot isn't moved if that would leave a block with no link" {
-  drawing = "AAAAAABBBBBB"
-  expect sown(drawing, "123 14").with_move(Move { from: 0, to: 1 }) == sown(drawing, "13 124")
-  expect sown(drawing, "123 145").with_move(Move { from: 0, to: 1 }) is none
+  (drawing, shift) = ("AAAAAABBBBBB", Move.shift_other(Route { from: 0, to: 1 }))
+  expect sown(drawing, "123 14").with_moves([shift]) == sown(drawing, "13 124")
+  expect sown(drawing, "123 145").with_moves([shift]) is none
 }
 
 test "other varieties make way for a repeat, even through a third zone" {

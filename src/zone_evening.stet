@@ -2,60 +2,68 @@
 
 import ./field { Treatment }
 import ./first_plots
-import ./spread { Move }
+import ./spread { Route }
 import ./zone_plan { ZonePlan }
 
 // Moves a plot to another zone, and adds any references that it needs there.
-fn try_move(edit plan: ZonePlan, treatment: Treatment, move: Move) -> Bool {
+fn try_shift(edit plan: ZonePlan, treatment: Treatment, route: Route) -> Bool {
   var attempt = copy plan
-  while attempt.add_reference(treatment, move.to, coming: 1) {}
-
-  moved = attempt.spread(treatment).with_move(move) else return false
-  plan = attempt
-  plan.spreads[Int(treatment)] = moved
+  attempt.add_due_references(treatment, route.to)
+  plan = attempt.with_moves(treatment, [:shift_other(route)]) else return false
   true
 }
 
-// Moves a plot, and a reference with it or in exchange for it.
-fn try_both_moves(edit plan: ZonePlan, treatment: Treatment, move: Move, its_move: Move) -> Bool {
-  counts = plan.spread(treatment).shares[its_move.from].plot_counts
-  reference = plan.references_in_turn(treatment, its_move.to)
+// Moves a plot, and a reference with it or in exchange for it. That mustn't leave the plot's new
+// zone due a reference, or add to the lag while the references have the seed.
+fn try_shift_with_reference(
+  edit plan: ZonePlan,
+  treatment: Treatment,
+  route: Route,
+  reference_route: Route,
+) -> Bool {
+  counts = plan.spread(treatment).shares[reference_route.from].plot_counts
+  reference = plan.references_in_turn(treatment, reference_route.to)
       .filter(variety => counts[variety] > 0)
       .max_by(variety => counts[variety])
     else return false
-  moved = plan.spread(treatment).with_both_moves(move, reference, its_move) else return false
-  was_due = plan.spread(treatment).shares[move.to].is_reference_due(coming: 0)
-  if moved.shares[move.to].is_reference_due(coming: 0) and not was_due { return false }
-  if plan.has_seed_for_blocks(treatment) and moved.lag() > plan.spread(treatment).lag() {
-    return false
-  }
+  moved = plan.with_moves(treatment, [
+    :shift_other(route),
+    :shift_reference(reference, reference_route),
+  ]) else return false
 
-  plan.spreads[Int(treatment)] = moved
+  (before, after) = (plan.spread(treatment), moved.spread(treatment))
+  was_due = before.shares[route.to].is_reference_due(coming: 0)
+  if after.shares[route.to].is_reference_due(coming: 0) and not was_due { return false }
+  if plan.has_seed_for_blocks(treatment) and after.lag() > before.lag() { return false }
+  plan = moved
   true
 }
 
 // Moves a plot into a new block, which another variety is repeated to link. That's the last resort,
 // so it isn't done for an odd plot, or if there's a reference or a repeat to spare.
-fn try_move_with_link(edit plan: ZonePlan, treatment: Treatment, move: Move) -> Bool {
+fn try_shift_with_link(edit plan: ZonePlan, treatment: Treatment, route: Route) -> Bool {
   shares = plan.spread(treatment).shares
   repeats = plan.stock.total(treatment) - plan.references.size - plan.others.size
-  if shares[move.from].others == shares[move.to].others + 1
+  if shares[route.from].others == shares[route.to].others + 1
       or plan.has_reference_seed()
       or repeats >= shares.sum(share => share.block_count()) {
     return false
   }
 
-  first_plots.open_block(edit plan, treatment, move.to, saves_references: false, linked => {
-    linked.with_move(move)
+  first_plots.open_block(edit plan, treatment, route.to, saves_references: false, linked => {
+    linked.with_moves([:shift_other(route)])
   })
 }
 
 fn even_one_plot(edit plan: ZonePlan, treatment: Treatment) -> Bool {
-  for move in plan.spread(treatment).evening_moves() {
-    if try_move(edit plan, treatment, move)
-        or try_both_moves(edit plan, treatment, move, move)
-        or try_both_moves(edit plan, treatment, move, Move { from: move.to, to: move.from })
-        or try_move_with_link(edit plan, treatment, move) {
+  for route in plan.spread(treatment).evening_routes() {
+    if try_shift(edit plan, treatment, route)
+        or try_shift_with_reference(edit plan, treatment, route, route)
+        or try_shift_with_reference(edit plan, treatment, route, Route {
+          from: route.to,
+          to: route.from,
+        })
+        or try_shift_with_link(edit plan, treatment, route) {
       return true
     }
   }

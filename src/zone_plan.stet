@@ -2,7 +2,7 @@
 
 import ./field { Treatment }
 import ./spending { Spender }
-import ./spread { Spread }
+import ./spread { Move, Spread }
 import ./stock { Stock }
 import ./trial { Trial, Wishes }
 import ./zones { Zones }
@@ -69,7 +69,7 @@ fn ZonePlan.has_turn(self, reference: Size, treatment: Treatment, zone: Size) ->
 }
 
 // Adds a reference if one is due in the zone, given that `coming` more plots will be sown.
-pub fn ZonePlan.add_reference(edit self, treatment: Treatment, zone: Size, coming: Size) -> Bool {
+fn ZonePlan.add_reference(edit self, treatment: Treatment, zone: Size, coming: Size) -> Bool {
   share = @spread(treatment).shares[zone]
   if share.is_full() { return false }
   share.is_reference_due(coming)
@@ -77,11 +77,49 @@ pub fn ZonePlan.add_reference(edit self, treatment: Treatment, zone: Size, comin
     and @try_add(treatment, variety, zone)
 }
 
-pub fn ZonePlan.try_add(edit self, treatment: Treatment, variety: Size, zone: Size) -> Bool {
+fn ZonePlan.try_add(edit self, treatment: Treatment, variety: Size, zone: Size) -> Bool {
   if @stock.packets_left(variety) == 0 { return false }
   @spreads[Int(treatment)] = @spread(treatment).with_repeat(variety, zone) else return false
   @stock.assign(variety, treatment)
   true
+}
+
+// Adds the references that the zone will be due once it has one more plot.
+pub fn ZonePlan.add_due_references(edit self, treatment: Treatment, zone: Size) {
+  while @add_reference(treatment, zone, coming: 1) {}
+}
+
+// The same, but as if one of this reference's packets were sown already, so that it's left for the
+// caller. It adds nothing if there's no such packet.
+pub fn ZonePlan.add_due_references_sparing(
+  edit self,
+  treatment: Treatment,
+  zone: Size,
+  reference: Size,
+) {
+  if @stock.packets_left(reference) == 0 { return }
+  @stock.assign(reference, treatment)
+  @add_due_references(treatment, zone)
+  @stock.take_back(reference, treatment)
+}
+
+// Returns none if the blocks or the seed don't allow the moves.
+pub fn ZonePlan.with_moves(self, treatment: Treatment, moves: [Move]) -> ZonePlan? {
+  moved = try @spread(treatment).with_moves(moves)
+  var changed = copy self
+  changed.spreads[Int(treatment)] = moved
+  for move in moves {
+    match move {
+      :add_reference(reference, _) => {
+        if changed.stock.packets_left(reference) == 0 { return none }
+        changed.stock.assign(reference, treatment)
+      }
+      :drop_replicate(variety, _) => changed.stock.take_back(variety, treatment)
+      :shift_other(_) | :shift_reference(_, _) => {}
+    }
+  }
+
+  changed
 }
 
 // Gives a reference a turn that it missed, as when it waited for a zone that never needed it.
@@ -137,7 +175,7 @@ pub ZonePlan is Spender {
     for zone in zones {
       // If this plot would open a block, that block's references come before it.
       var attempt = copy self
-      while attempt.add_reference(treatment, zone, coming: 1) {}
+      attempt.add_due_references(treatment, zone)
 
       share = attempt.spread(treatment).shares[zone]
       if share.is_full() and share.is_reference_due(coming: 0) { continue }

@@ -3,7 +3,7 @@
 // A plan that keeps the rules for references is left alone, so that its map stays as it was.
 
 import ./field { Treatment }
-import ./spread { Placing, Spread }
+import ./spread { Move, Route, Spread }
 import ./zone_plan { ZonePlan }
 
 // A reference that a zone could have, from another zone or else from the seed that's left.
@@ -43,28 +43,57 @@ fn spare_replicate(plan: ZonePlan, treatment: Treatment, zone: Size) -> Size? {
     .min_by(variety => -plan.stock.plots(variety, treatment))
 }
 
-// A new plot has to leave fewer references missing, and one that's moved has to lessen the lag.
-fn try_placing(edit plan: ZonePlan, treatment: Treatment, placing: Placing) -> Bool {
+// The moves that free a plot in `zone`, by using ground in `room_in`. That's spare ground, unless a
+// replicate is to be dropped there. Returns none if it has no replicate to drop.
+fn making_room(
+  plan: ZonePlan,
+  treatment: Treatment,
+  zone: Size,
+  room_in: Size,
+  drops_replicate: Bool,
+) -> List<Move>? {
+  var moves = List<Move>()
+  if drops_replicate {
+    moves.push(:drop_replicate(try spare_replicate(plan, treatment, room_in), room_in))
+  }
+
+  if room_in != zone { moves.push(:shift_other(Route { from: zone, to: room_in })) }
+  moves
+}
+
+// Moves a reference's plot from another zone, if that lessens the lag.
+fn try_sown_reference(
+  edit plan: ZonePlan,
+  treatment: Treatment,
+  reference: Size,
+  route: Route,
+  room: [Move],
+) -> Bool {
+  moved = plan.with_moves(treatment, room + [:shift_reference(reference, route)]) else return false
+  if moved.spread(treatment).lag() >= plan.spread(treatment).lag() { return false }
+  plan = moved
+  true
+}
+
+// Sows one more of a reference's packets, if that brings the blocks nearer to the request.
+fn try_new_reference(
+  edit plan: ZonePlan,
+  treatment: Treatment,
+  reference: Size,
+  zone: Size,
+  room: [Move],
+) -> Bool {
   var attempt = copy plan
-  if placing.donor is none {
-    if attempt.stock.packets_left(placing.reference) == 0 { return false }
-    attempt.stock.assign(placing.reference, treatment)
-    if placing.room_in != placing.zone and placing.dropped is none {
-      while attempt.add_reference(treatment, placing.room_in, coming: 1) {}
-    }
+
+  // A plot that moves to spare ground may open a block there, which needs references too.
+  if room is [:shift_other(route)] {
+    attempt.add_due_references_sparing(treatment, route.to, reference)
   }
 
-  placed = attempt.spread(treatment).with_reference(placing) else return false
-  is_better = if placing.donor is none {
-    placed.below_request().sum() < plan.spread(treatment).below_request().sum()
-  } else {
-    placed.lag() < plan.spread(treatment).lag()
-  }
-
-  if not is_better { return false }
-  if placing.dropped is some(variety) { attempt.stock.take_back(variety, treatment) }
-  attempt.spreads[Int(treatment)] = placed
-  plan = attempt
+  added = attempt.with_moves(treatment, room + [:add_reference(reference, zone)]) else return false
+  (before, after) = (plan.spread(treatment), added.spread(treatment))
+  if after.below_request().sum() >= before.below_request().sum() { return false }
+  plan = added
   true
 }
 
@@ -72,16 +101,20 @@ fn try_placing(edit plan: ZonePlan, treatment: Treatment, placing: Placing) -> B
 // last resort.
 fn supply_zone(edit plan: ZonePlan, treatment: Treatment, zone: Size, fewest: Int) -> Bool {
   choices = sources(plan, treatment, zone, fewest)
-  for drops in [false, true] {
+  for drops_replicate in [false, true] {
     for Source { reference, donor } in choices {
       nearest = plan.spread(treatment)
         .zones_by((each, share) => { (each != zone, each != donor, share.others) })
 
       for room_in in nearest {
-        dropped = if drops { spare_replicate(plan, treatment, room_in) else continue } else { none }
-        if try_placing(edit plan, treatment, Placing { reference, donor, zone, room_in, dropped }) {
-          return true
+        room = making_room(plan, treatment, zone, room_in, drops_replicate) else continue
+        is_supplied = match donor {
+          some(from) =>
+            try_sown_reference(edit plan, treatment, reference, Route { from, to: zone }, room)
+          none => try_new_reference(edit plan, treatment, reference, zone, room)
         }
+
+        if is_supplied { return true }
       }
     }
   }
@@ -103,9 +136,9 @@ fn supply_one_block(edit plan: ZonePlan, treatment: Treatment) -> Bool {
   false
 }
 
-// Whether moving a reference from `donor` to `zone` has to leave more blocks below request,
+// Whether moving a reference along this route has to leave more blocks below request,
 // whichever blocks it leaves and joins.
-fn puts_more_below_request(before: Spread, after: Spread, donor: Size, zone: Size) -> Bool {
+fn puts_more_below_request(before: Spread, after: Spread, route: Route) -> Bool {
   (was_below, is_below) = (before.below_request(), after.below_request())
   if is_below.size <= was_below.size { return false }
 
@@ -114,8 +147,8 @@ fn puts_more_below_request(before: Spread, after: Spread, donor: Size, zone: Siz
 
   // No more are missing, but they're missing from more blocks. If a choice of blocks would have
   // avoided that, it comes of spreading each zone's references evenly, and the move isn't to blame.
-  could_leave_a_block_below = not before.shares[donor].below_request().is_empty()
-  could_complete_a_block = before.shares[zone].below_request().has(1)
+  could_leave_a_block_below = not before.shares[route.from].below_request().is_empty()
+  could_complete_a_block = before.shares[route.to].below_request().has(1)
   not (could_leave_a_block_below or could_complete_a_block)
 }
 
@@ -128,10 +161,10 @@ fn scatter_one_plot(edit plan: ZonePlan, treatment: Treatment) -> Bool {
     for donor in before.zones_by((zone, _) => -counts[zone]).filter(zone => counts[zone] > 1) {
       for zone, share in before.shares {
         if counts[zone] > 0 or share.total() == 0 { continue }
-        placing = Placing { reference, donor, zone, room_in: zone, dropped: none }
-        moved = before.with_reference(placing) else continue
-        if puts_more_below_request(before, moved, donor, zone) { continue }
-        plan.spreads[Int(treatment)] = moved
+        route = Route { from: donor, to: zone }
+        moved = plan.with_moves(treatment, [:shift_reference(reference, route)]) else continue
+        if puts_more_below_request(before, moved.spread(treatment), route) { continue }
+        plan = moved
         return true
       }
     }
