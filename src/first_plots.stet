@@ -4,8 +4,7 @@
 // already. That's a greedy search, so if it gets stuck, it tries again with another tactic.
 
 import ./field { Treatment }
-import ./spread { Spread }
-import ./zone_plan { ZonePlan }
+import ./zone_plan { Partner, ZonePlan }
 
 data Tactic {
   leader: Treatment?,  // It has the first pick of the seed. With none, the treatments take turns.
@@ -28,26 +27,23 @@ fn link_choices(
   references + richest.sorted_by(variety => plan.stock.plots(variety, treatment))
 }
 
-// Opens one more block in the zone, with a link and then the plot that `fill` adds.
+// Opens one more block in the zone, with the best link that can take this partner.
 pub fn open_block(
   edit plan: ZonePlan,
   treatment: Treatment,
   zone: Size,
   saves_references: Bool,
-  fill: fn(Spread) -> Spread?,
+  partner: Partner,
 ) -> Bool {
-  before = copy plan.spread(treatment)
-  if before.shares[zone].has_gap() or before.shares[zone].next_block_room() < 2 { return false }
+  target = plan.spread(treatment).shares[zone]
+  if target.has_gap() or target.next_block_room() < 2 { return false }
 
   // Varieties that are in the same zones would do equally well.
   var tried = Set<(Bool, List<Size>)>()
   for link in link_choices(plan, treatment, zone, saves_references) {
-    plots = before.shares.map(share => share.plot_counts[link])
+    plots = plan.spread(treatment).shares.map(share => share.plot_counts[link])
     if plots.sum() == 0 or not tried.add((plan.references.has(link), plots)) { continue }
-    linked = before.with_repeat(link, zone) else continue
-    plan.spreads[Int(treatment)] = fill(linked) else continue
-    plan.stock.assign(link, treatment)
-    return true
+    if plan.try_new_block(treatment, zone, link, partner) { return true }
   }
 
   false
@@ -94,16 +90,13 @@ fn place_next(
   variety = waiting.remove(next)
   is_first = plan.spread(treatment).shares.all(share => share.total() == 0)
   for zone in zone_choices(plan, treatment, variety, is_thrifty: waiting.size < thrifty) {
-    if is_first or plan.spread(treatment).shares[zone].has_gap() {
-      plan.spreads[Int(treatment)] = plan.spread(treatment).with_plot(variety, zone) else continue
-      return true
+    is_placed = if is_first or plan.spread(treatment).shares[zone].has_gap() {
+      plan.try_first_plot(treatment, variety, zone)
+    } else {
+      open_block(edit plan, treatment, zone, tactic.saves_references, :first_plot(variety))
     }
 
-    if open_block(edit plan, treatment, zone, tactic.saves_references, linked => {
-      linked.with_plot(variety, zone)
-    }) {
-      return true
-    }
+    if is_placed { return true }
   }
 
   false

@@ -3,6 +3,7 @@
 
 import random
 import ./allocation { Allocation, Shortage }
+import ./field { Treatment }
 import ./first_plots
 import ./spending
 import ./trial { Trial, Wishes }
@@ -17,13 +18,17 @@ fn spend_the_rest(take plan: ZonePlan, included: [Size], replicates: Int) -> Zon
   loop {
     var attempt = copy plan, is_finished = true
     spending.add_references_and_replicates(edit attempt, included, replicates)
-    for index, spread in attempt.spreads {
+    for treatment in Treatment.all {
+      spread = attempt.spread(treatment)
       zone = spread.shares.find_last_where(share => share.has_lone_plot()) else continue
-      plan.spreads[index].limit_plots(zone, spread.shares[zone].total() - 1)
+      plan.limit_plots(treatment, zone, spread.shares[zone].total() - 1)
       is_finished = false
     }
 
-    if is_finished { return attempt }
+    if is_finished {
+      attempt.lift_limits()
+      return attempt
+    }
   }
 }
 

@@ -3,7 +3,7 @@
 import ./field { Treatment }
 import ./first_plots
 import ./spread { Route }
-import ./zone_plan { ZonePlan }
+import ./zone_plan { Partner, ZonePlan }
 
 // Moves a plot to another zone, and adds any references that it needs there.
 fn try_shift(edit plan: ZonePlan, treatment: Treatment, route: Route) -> Bool {
@@ -50,9 +50,8 @@ fn try_shift_with_link(edit plan: ZonePlan, treatment: Treatment, route: Route) 
     return false
   }
 
-  first_plots.open_block(edit plan, treatment, route.to, saves_references: false, linked => {
-    linked.with_moves([:shift_other(route)])
-  })
+  partner = Partner.shifted_from(route.from)
+  first_plots.open_block(edit plan, treatment, route.to, saves_references: false, partner)
 }
 
 fn even_one_plot(edit plan: ZonePlan, treatment: Treatment) -> Bool {
@@ -75,7 +74,6 @@ fn even_one_plot(edit plan: ZonePlan, treatment: Treatment) -> Bool {
 pub fn even_zones(edit plan: ZonePlan) -> Bool {
   var has_moved = false
   for treatment in Treatment.all {
-    plan.spreads[Int(treatment)].lift_limits()
     while even_one_plot(edit plan, treatment) { has_moved = true }
   }
 

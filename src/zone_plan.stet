@@ -1,17 +1,20 @@
 // The seed that's been assigned so far in a trial with zones, and the zones that it went to.
+//
+// Only this module changes a plan, and it keeps the stock in step with the zones. A `try_` method
+// that returns false has changed nothing.
 
 import ./field { Treatment }
 import ./spending { Spender }
-import ./spread { Move, Spread }
+import ./spread { Move, Route, Spread }
 import ./stock { Stock }
 import ./trial { Trial, Wishes }
 import ./zones { Zones }
 
-pub data ZonePlan {
-  stock: Stock,
-  spreads: List<Spread>,  // indexed by treatment
-  references: List<Size>,
-  others: List<Size>,
+pub type ZonePlan {
+  pub readonly stock: Stock,
+  pub readonly spreads: List<Spread>,  // indexed by treatment
+  pub readonly references: List<Size>,
+  pub readonly others: List<Size>,
 }
 
 // The stock has set aside each variety's first plots, but they're in no zone yet.
@@ -68,25 +71,54 @@ fn ZonePlan.has_turn(self, reference: Size, treatment: Treatment, zone: Size) ->
   @references.all(other => counts[other] >= counts[reference] or @stock.packets_left(other) == 0)
 }
 
-// Adds a reference if one is due in the zone, given that `coming` more plots will be sown.
-fn ZonePlan.add_reference(edit self, treatment: Treatment, zone: Size, coming: Size) -> Bool {
-  share = @spread(treatment).shares[zone]
-  if share.is_full() { return false }
-  share.is_reference_due(coming)
-    and @references_in_turn(treatment, zone).first() is some(variety)
-    and @try_add(treatment, variety, zone)
+// Finds room for a plot that the stock has set aside.
+pub fn ZonePlan.try_first_plot(edit self, treatment: Treatment, variety: Size, zone: Size) -> Bool {
+  @spreads[Int(treatment)] = @spread(treatment).with_plot(variety, zone) else return false
+  true
 }
 
-fn ZonePlan.try_add(edit self, treatment: Treatment, variety: Size, zone: Size) -> Bool {
+// The plot that joins the link in a new block, so that it isn't alone.
+pub type Partner = first_plot(variety: Size) | shifted_from(zone: Size)
+
+// Opens a block with a repeat of `link`, and its partner.
+pub fn ZonePlan.try_new_block(
+  edit self,
+  treatment: Treatment,
+  zone: Size,
+  link: Size,
+  partner: Partner,
+) -> Bool {
+  if @stock.packets_left(link) == 0 { return false }
+  linked = @spread(treatment).with_repeat(link, zone) else return false
+  opened = match partner {
+    :first_plot(variety) => linked.with_plot(variety, zone)
+    :shifted_from(from) => linked.with_moves([:shift_other(Route { from, to: zone })])
+  }
+
+  @spreads[Int(treatment)] = opened else return false
+  @stock.assign(link, treatment)
+  true
+}
+
+fn ZonePlan.try_repeat(edit self, treatment: Treatment, variety: Size, zone: Size) -> Bool {
   if @stock.packets_left(variety) == 0 { return false }
   @spreads[Int(treatment)] = @spread(treatment).with_repeat(variety, zone) else return false
   @stock.assign(variety, treatment)
   true
 }
 
+// Adds a reference if one is due in the zone, given that `coming` more plots will be sown.
+fn ZonePlan.try_due_reference(edit self, treatment: Treatment, zone: Size, coming: Size) -> Bool {
+  share = @spread(treatment).shares[zone]
+  if share.is_full() { return false }
+  share.is_reference_due(coming)
+    and @references_in_turn(treatment, zone).first() is some(variety)
+    and @try_repeat(treatment, variety, zone)
+}
+
 // Adds the references that the zone will be due once it has one more plot.
 pub fn ZonePlan.add_due_references(edit self, treatment: Treatment, zone: Size) {
-  while @add_reference(treatment, zone, coming: 1) {}
+  while @try_due_reference(treatment, zone, coming: 1) {}
 }
 
 // The same, but as if one of this reference's packets were sown already, so that it's left for the
@@ -142,6 +174,14 @@ pub fn ZonePlan.make_up_a_turn(edit self) -> Bool {
   false
 }
 
+pub fn ZonePlan.limit_plots(edit self, treatment: Treatment, zone: Size, limit: Int) {
+  @spreads[Int(treatment)].limit_plots(zone, limit)
+}
+
+pub fn ZonePlan.lift_limits(edit self) {
+  for edit spread in @spreads { spread.lift_limits() }
+}
+
 // A reference only joins a zone that's sown already, and doesn't jump its turn there.
 fn ZonePlan.zones_for_reference(self, treatment: Treatment, variety: Size) -> List<Size> {
   spread = @spread(treatment)
@@ -159,7 +199,7 @@ pub ZonePlan is Spender {
 
   fn add_missing_reference(edit self, treatment: Treatment) -> Bool {
     for zone in @spread(treatment).zones_by((_, share) => share.references) {
-      if @add_reference(treatment, zone, coming: 0) { return true }
+      if @try_due_reference(treatment, zone, coming: 0) { return true }
     }
 
     false
@@ -180,7 +220,7 @@ pub ZonePlan is Spender {
       share = attempt.spread(treatment).shares[zone]
       if share.is_full() and share.is_reference_due(coming: 0) { continue }
       if attempt.stock.plots(variety, treatment) >= round
-          or attempt.try_add(treatment, variety, zone) {
+          or attempt.try_repeat(treatment, variety, zone) {
         self = attempt
         return
       }
