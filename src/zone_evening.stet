@@ -56,12 +56,10 @@ fn try_shift_with_link(edit plan: ZonePlan, treatment: Treatment, route: Route) 
 
 fn even_one_plot(edit plan: ZonePlan, treatment: Treatment) -> Bool {
   for route in plan.spread(treatment).evening_routes() {
+    way_back = Route { from: route.to, to: route.from }
     if try_shift(edit plan, treatment, route)
         or try_shift_with_reference(edit plan, treatment, route, route)
-        or try_shift_with_reference(edit plan, treatment, route, Route {
-          from: route.to,
-          to: route.from,
-        })
+        or try_shift_with_reference(edit plan, treatment, route, way_back)
         or try_shift_with_link(edit plan, treatment, route) {
       return true
     }
@@ -70,7 +68,10 @@ fn even_one_plot(edit plan: ZonePlan, treatment: Treatment) -> Bool {
   false
 }
 
-// Returns whether any plot moved.
+// Returns false if it changed nothing.
+//
+// It stops, since each move either sows another plot, or leaves the zones more even, or gives an
+// odd plot to an earlier letter.
 pub fn even_zones(edit plan: ZonePlan) -> Bool {
   var has_moved = false
   for treatment in Treatment.all {

@@ -154,9 +154,14 @@ pub fn ZonePlan.with_moves(self, treatment: Treatment, moves: [Move]) -> ZonePla
   changed
 }
 
-// Gives a reference a turn that it missed, as when it waited for a zone that never needed it.
-// Returns false if none has the seed for that.
-pub fn ZonePlan.make_up_a_turn(edit self) -> Bool {
+// Gives the references the turns that they missed, as when one waited for a zone that never needed
+// it. Each takes a plot from a reference that's ahead, so no zone gains or loses one.
+pub fn ZonePlan.make_up_turns(edit self) {
+  while @try_missed_turn() {}
+}
+
+// Returns false if no reference that has missed a turn has the seed to make it up.
+fn ZonePlan.try_missed_turn(edit self) -> Bool {
   for treatment in Treatment.all {
     for zone in 0..@spread(treatment).shares.size {
       counts = copy @spread(treatment).shares[zone].plot_counts

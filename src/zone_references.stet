@@ -173,23 +173,29 @@ fn scatter_one_plot(edit plan: ZonePlan, treatment: Treatment) -> Bool {
   false
 }
 
-// Returns whether any zone gained or lost a reference plot.
-pub fn reshare(edit plan: ZonePlan) -> Bool {
+// Gives short blocks the references that can be had. Returns false if it changed nothing.
+//
+// It stops, since each round either sows another reference plot or lessens the lag.
+pub fn supply_short_blocks(edit plan: ZonePlan) -> Bool {
   var has_changed = false
 
   // The treatments take turns, so that they share the last packets.
   loop {
-    while plan.make_up_a_turn() {}
-
     supplied_watered = supply_one_block(edit plan, :watered)
     supplied_dry = supply_one_block(edit plan, :dry)
-    if not (supplied_watered or supplied_dry) { break }
+    if not (supplied_watered or supplied_dry) { return has_changed }
+    plan.make_up_turns()
     has_changed = true
   }
+}
 
+// Moves doubled references to zones that lack them. Returns false if it changed nothing.
+//
+// It stops, since each move brings a reference into one more zone, and takes it out of none.
+pub fn scatter_doubled(edit plan: ZonePlan) -> Bool {
+  var has_changed = false
   while scatter_one_plot(edit plan, :watered) or scatter_one_plot(edit plan, :dry) {
-    while plan.make_up_a_turn() {}
-
+    plan.make_up_turns()
     has_changed = true
   }
 
