@@ -128,51 +128,61 @@ fn Search.swap(edit self, a: Slot, b: Slot) {
   for slot in [a, b] { @change_meeting_costs(slot, Flaw.pair_meets_again.cost) }
 }
 
+// Tries swapping each slot with a partner, over and over, and keeps the blocks linked.
+fn Search.run(take self, choose_partner: fn(Search, Slot) -> Slot) -> Grouping {
+  slots = @groups.slots()
+  for sweep in 0..tries_per_plot {
+    // A swap may make things a little worse at first, to get out of a dead end, but not at the
+    // last.
+    allowance = Flaw.pair_meets_again.cost * max(tries_per_plot * 3 / 4 - sweep, 0) / tries_per_plot
+    for a in slots {
+      b = choose_partner(self, a)
+      if not @groups.can_swap(a, b) or @swap_cost(a, b) > allowance { continue }
+
+      // Every block still has a chain to one of these two, so only they could have come apart.
+      @swap(a, b)
+      if not @groups.are_linked(a.block, b.block) { @swap(a, b) }
+    }
+  }
+
+  take @groups
+}
+
+// Takes linked blocks, in order from the top of the field, and returns them better balanced and
+// still linked.
+pub fn improve(
+  take groups: Grouping,
+  varieties: [Variety],
+  other_treatment: Grouping?,
+  edit rng: random.Rng,
+) -> Grouping {
+  slots = groups.slots()
+  Search(groups, varieties, other_treatment).run((_, _) => slots[rng.below(slots.size)])
+}
+
 // Whether the variety could move to the other slot's zone. References stay where they were put.
 fn Search.can_enter_zone(self, from: Slot, to: Slot, zones: [Size]) -> Bool {
   (mover, zone) = (@groups.variety_in(from), zones[to.block])
   @kinds[mover] != :reference and @groups.blocks_of[mover].all(block => zones[block] != zone)
 }
 
-// Takes linked blocks, in order from the top of the field, and returns them better balanced and
-// still linked. If the trial has zones, `zones` gives each block's.
-pub fn improve(
+// The same, for blocks that lie in these zones. No variety enters a zone that has it already.
+pub fn improve_in_zones(
   take groups: Grouping,
+  zones: [Size],
   varieties: [Variety],
   other_treatment: Grouping?,
   edit rng: random.Rng,
-  zones: [Size] = [],
 ) -> Grouping {
   slots = groups.slots()
-  slots_by_zone = if zones.is_empty() {
-    Map<Size, List<Slot>>()
-  } else {
-    slots.group_by(slot => zones[slot.block])
-  }
+  slots_by_zone = slots.group_by(slot => zones[slot.block])
 
   // In two zones side by side, opposite ends would tie the top of each only to the bottom of the
   // other, and so split the trial in two. Narrower bands keep the plots apart without that.
-  bands_per_plot = if zones.is_empty() { 1 } else { 2 }
-  var search = Search(groups, varieties, other_treatment, bands_per_plot)
-  for sweep in 0..tries_per_plot {
-    // A swap may make things a little worse at first, to get out of a dead end, but not at the
-    // last.
-    allowance = Flaw.pair_meets_again.cost * max(tries_per_plot * 3 / 4 - sweep, 0) / tries_per_plot
-    for a in slots {
-      var b = slots[rng.below(slots.size)]
-      if not zones.is_empty()
-          and not (search.can_enter_zone(a, b, zones) and search.can_enter_zone(b, a, zones)) {
-        nearby = slots_by_zone[zones[a.block]]
-        b = nearby[rng.below(nearby.size)]
-      }
-
-      if not search.groups.can_swap(a, b) or search.swap_cost(a, b) > allowance { continue }
-
-      // Every block still has a chain to one of these two, so only they could have come apart.
-      search.swap(a, b)
-      if not search.groups.are_linked(a.block, b.block) { search.swap(a, b) }
-    }
-  }
-
-  take search.groups
+  Search(groups, varieties, other_treatment, bands_per_plot: 2).run((search, a) => {
+    b = slots[rng.below(slots.size)]
+    if search.can_enter_zone(a, b, zones) and search.can_enter_zone(b, a, zones) { return b }
+    nearby = slots_by_zone[zones[a.block]]
+    nearby[rng.below(nearby.size)]
+  })
 }

@@ -8,6 +8,7 @@ import ./grouping { Grouping }
 import ./layout { Layout }
 import ./linking { Sowing }
 import ./trial { Plot, Trial, Wishes }
+import ./varieties { Variety }
 import ./zone_allocation
 
 // The way that the planter travels. It starts at the top left, and turns at the end of each pass.
@@ -43,69 +44,81 @@ fn sort_for_planting(edit plots: List<Plot>, ground: Field, direction: Direction
   })
 }
 
-data Block { number: Size, zone: Size, positions: List<Position> }
+// `number` counts the treatment's blocks zone by zone, and `part` is the allocation that it's from.
+data Block { number: Size, part: Size, positions: List<Position> }
 
-// Numbers one treatment's blocks, zone by zone.
-fn number_blocks(zones: [Allocation]) -> List<Block> {
+// The search for balance takes the blocks from the top of the field, whatever their zones.
+fn blocks_from_the_top(parts: [Allocation]) -> List<Block> {
   var blocks = List<Block>()
-  for zone, given in zones {
-    for positions in given.blocks() { blocks.push(Block { number: blocks.size, zone, positions }) }
+  for part, given in parts {
+    for positions in given.blocks() { blocks.push(Block { number: blocks.size, part, positions }) }
   }
 
+  blocks.sort_by(block => block.positions[0].row)
   blocks
 }
 
-// Returns the varieties in each block. The blocks are linked.
-fn deal(whole: Allocation, edit rng: random.Rng) -> List<List<Size>> {
-  var groups = grouping.deal(whole.blocks().map(block => block.size), whole.plot_counts, edit rng)
-  groups.link()
-  groups.blocks
+// One treatment's blocks, and the varieties in each, in the same order.
+data FilledBlocks { blocks: List<Block>, groups: Grouping }
+
+fn fill_whole(
+  whole: Allocation,
+  varieties: [Variety],
+  other_treatment: Grouping?,
+  edit rng: random.Rng,
+) -> FilledBlocks {
+  blocks = blocks_from_the_top([whole])
+  var dealt = grouping.deal(blocks.map(block => block.positions.size), whole.plot_counts, edit rng)
+  dealt.link()
+  FilledBlocks { blocks, groups: balance.improve(dealt, varieties, other_treatment, edit rng) }
 }
 
-fn deal_in_zones(trial: Trial, zones: [Allocation], edit rng: random.Rng) -> List<List<Size>> {
-  sowings = zones.map(zone => Sowing {
-    block_sizes: zone.blocks().map(block => block.size),
-    plot_counts: zone.plot_counts,
-  })
-
-  // The zones were filled in order of seed, so varieties with as many plots trade places by lot.
-  var stand_ins = List.filled_by(trial.varieties.size, variety => Size(variety))
-  others = stand_ins.filter(variety => not trial.varieties[variety].is_reference)
-  for _, peers in others.group_by(variety => zones.sum(zone => zone.plot_counts[variety])) {
+// The zones were filled in order of seed, so varieties with as many plots trade places by lot.
+// Returns the variety that takes each one's place. A reference keeps its own.
+fn draw_lots(parts: [Allocation], varieties: [Variety], edit rng: random.Rng) -> List<Size> {
+  var stand_ins = List.filled_by(varieties.size, variety => Size(variety))
+  others = stand_ins.filter(variety => not varieties[variety].is_reference)
+  for _, peers in others.group_by(variety => parts.sum(part => part.plot_counts[variety])) {
     var drawn = copy peers
     rng.shuffle(edit drawn)
     for index, variety in peers { stand_ins[variety] = drawn[index] }
   }
 
-  linking.deal(sowings, edit rng).map(block => block.map(variety => stand_ins[variety]))
+  stand_ins
 }
 
-// Returns a layout whose plots are in planting order. It reads nothing but its arguments, so the
-// same ones always give the same layout.
-pub fn design(trial: Trial, wishes: Wishes, direction: Direction, random_seed: Int) -> Layout
-    uses nothing {
-  claim if succeeds { result.trial == trial }
+// There's an allocation for each of the treatment's zones.
+fn fill_zones(
+  parts: List<Allocation>,
+  varieties: [Variety],
+  other_treatment: Grouping?,
+  edit rng: random.Rng,
+) -> FilledBlocks {
+  sowings = parts.map(part => Sowing {
+    block_sizes: part.blocks().map(block => block.size),
+    plot_counts: part.plot_counts,
+  })
 
-  var rng = random.new(random_seed), plots = List<Plot>(), previous: Grouping? = none
-  allocations = match trial.zones {
-    some(zones) => zone_allocation.allocate(trial, zones, wishes, edit rng)
-    none => allocation.allocate(trial, wishes, edit rng).map(whole => List.filled(1, whole))
-  }
+  stand_ins = draw_lots(parts, varieties, edit rng)
+  dealt = linking.deal(sowings, edit rng).map(block => block.map(variety => stand_ins[variety]))
+  blocks = blocks_from_the_top(parts)
+  linked = Grouping.of(blocks.map(block => dealt[block.number]), varieties.size)
+  zones = blocks.map(block => block.part)
+  groups = balance.improve_in_zones(linked, zones, varieties, other_treatment, edit rng)
+  FilledBlocks { blocks, groups }
+}
 
+// Fills the watered blocks and then the dry ones, and gives each block's varieties their plots at
+// random. `given` is what was allocated to each treatment.
+fn sow<Given>(
+  given: [Given],
+  varieties: [Variety],
+  edit rng: random.Rng,
+  fill: fn(Given, [Variety], Grouping?, edit random.Rng) -> FilledBlocks,
+) -> List<Plot> {
+  var plots = List<Plot>(), previous: Grouping? = none
   for treatment in Treatment.all {
-    parts = allocations[Int(treatment)]
-    dealt = if trial.zones is none {
-      deal(parts[0], edit rng)
-    } else {
-      deal_in_zones(trial, parts, edit rng)
-    }
-
-    // The search takes the blocks from the top of the field, whatever their zones.
-    blocks = number_blocks(parts).sorted_by(block => block.positions[0].row)
-    var groups = Grouping.of(blocks.map(block => dealt[block.number]), trial.varieties.size)
-    zones = if trial.zones is none { List<Size>() } else { blocks.map(block => block.zone) }
-    groups = balance.improve(groups, trial.varieties, previous, edit rng, zones)
-
+    FilledBlocks { blocks, groups } = fill(given[Int(treatment)], varieties, previous, edit rng)
     for index, block in blocks {
       var members = copy groups.blocks[index]
       rng.shuffle(edit members)
@@ -115,6 +128,27 @@ pub fn design(trial: Trial, wishes: Wishes, direction: Direction, random_seed: I
     }
 
     previous = groups
+  }
+
+  plots
+}
+
+// Returns a layout whose plots are in planting order. It reads nothing but its arguments, so the
+// same ones always give the same layout.
+pub fn design(trial: Trial, wishes: Wishes, direction: Direction, random_seed: Int) -> Layout
+    uses nothing {
+  claim if succeeds { result.trial == trial }
+
+  var rng = random.new(random_seed)
+  var plots = match trial.zones {
+    none => {
+      given = allocation.allocate(trial, wishes, edit rng)
+      sow(given, trial.varieties, edit rng, fill_whole)
+    }
+    some(zones) => {
+      given = zone_allocation.allocate(trial, zones, wishes, edit rng)
+      sow(given, trial.varieties, edit rng, fill_zones)
+    }
   }
 
   sort_for_planting(edit plots, trial.field, direction)
