@@ -51,6 +51,16 @@ pub fn Layout.plots_in(self, zone: Zone) -> List<Plot> {
   @plots.filter(plot => @trial.zone_at(plot.at) == zone.letter)
 }
 
+// How many plots in this part of the field the trial could use, but has no packet for. A lost plot
+// had one, so it isn't spare.
+pub fn Layout.count_spare(self, is_in_part: fn(Position) -> Bool) -> Int {
+  room = @trial.count_positions(at => {
+    is_in_part(at) and @trial.field.trial_treatment(at, @trial.buffer) is not none
+  })
+
+  room - @planned.count(plot => is_in_part(plot.at))
+}
+
 spec fn keeps_every_rule(trial: Trial, plots: [Plot]) -> Bool {
   names_real_varieties(trial, plots)
     and has_enough_seed(trial, plots)

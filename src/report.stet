@@ -46,12 +46,8 @@ fn Comparison.add_tally(edit self, label: fn(Int) -> Text, values: fn(Grouping) 
 fn add_ground(edit figures: Comparison, layout: Layout) {
   trial = layout.trial
   figures.add("Plots sown", (_, groups) => "{groups.slots().size}")
-  figures.add("Spare plots", (treatment, groups) => {
-    room = trial.count_positions(at => {
-      trial.field.trial_treatment(at, trial.buffer) == treatment and not layout.lost.has(at)
-    })
-
-    "{room - groups.slots().size}"
+  figures.add("Spare plots", (treatment, _) => {
+    "{layout.count_spare(at => trial.field.ground(at) == :usable(treatment))}"
   })
 
   figures.add("Buffer plots", (treatment, _) => {

@@ -13,19 +13,14 @@ fn row(layout: Layout, zone: Zone) -> List<Text> {
     not trial.varieties[variety].is_reference and not sown.has(variety)
   })
 
-  room = trial.count_positions(at => {
-    trial.zone_at(at) == zone.letter
-      and trial.field.trial_treatment(at, trial.buffer) is not none
-      and not layout.lost.has(at)
-  })
-
+  spare = layout.count_spare(at => trial.zone_at(at) == zone.letter)
   [
     "{zone.letter}",
     zone.treatment.name,
     "{references}",
     "{sown.size - references}",
     "{missing}",
-    "{room - sown.size}",
+    "{spare}",
   ]
 }
 
