@@ -1,5 +1,5 @@
 # The soil changes from the top of this drawing to the bottom.
-# W watered, D dry, w or d an unusable spot in that zone, . neither zone
+# W watered, D dry, w or d an unusable spot in that ground, . neither
 W W W W W W W W W W W W W W W W W W W W W . . .
 W W W W W W W W W W W W W W W W W W W W W W . .
 W W W W W w w W W W W W W W W W W W W W W W W .

@@ -6,7 +6,7 @@
 import ./field { Buffer, Field, Position, Treatment }
 
 // How many columns apart two neighbors in a strip may be. A block can step over a rock or two, but
-// not over a pond, or over another zone and its buffers.
+// not over a pond, or over the other treatment's ground and its buffers.
 const longest_step = 3
 
 type Strip = List<Position>
@@ -58,7 +58,7 @@ fn thread(edit strips: List<Strip>, take run: Strip) {
 
 // Full blocks come first, since the fewer blocks there are, the less seed it takes to link them.
 // Strips take turns in proportion to their lengths, so a field with room to spare still uses each
-// of its zones.
+// of its separate pieces of ground.
 fn list_openings(strips: [Strip], block_size: Int) -> List<Opening> {
   var openings = List<Opening>()
   for index, strip in strips {

@@ -19,7 +19,7 @@ test watered_blocks {
   "WWwwwWW", 4, 4              => "aa---bb"
   "WWWDWWW", 4, 4              => "aa---bb"
   "WWWWWW/wwwwww/WWWwww", 6, 9 => "aaaaaa/------/bbb---"
-  "WWWWWW...WWWWWW", 3, 6      => "aaa------bbb---"  // Both zones are used.
+  "WWWWWW...WWWWWW", 3, 6      => "aaa------bbb---"  // Both strips are used.
   "WW...WWWW", 4, 4            => "-----aaaa"        // A scrap of ground is used last.
 }
 

@@ -11,7 +11,8 @@ import ./trial { Plot, Trial, Wishes }
 import ./varieties { Variety }
 import ./zone_allocation
 
-// The way that the planter travels. It starts at the top left, and turns at the end of each pass.
+// The way that the planter travels. It starts in the first row or column that has a packet, from
+// the left or the top, and turns at the end of each pass.
 pub type Direction = rows | columns
 
 // Returns the row or column that the planter is in, and how far along that it is.

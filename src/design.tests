@@ -71,7 +71,7 @@ test "whatever tracks cross the field, each packet is next when the planter reac
   expect made.plots.map(plot => plot.at) == walk_the_field(made, direction)
 }
 
-test "in separate zones, a variety's two plots are at different ends, and no pair meets twice" {
+test "on separate strips, a variety's two plots are at different ends, and no pair meets twice" {
   trial = trial_of("WWWW.DDDD.WWWW.DDDD/".repeat(8), [], List.filled(32, Size(4)))
   plots = design(trial, usual_wishes, :rows, 1).plots
   for _, own in plots.group_by(plot => (plot.treatment, plot.variety)) {

@@ -14,8 +14,8 @@ import ./zones
 // the rows.
 pub fn rough_field(edit rng: random.Rng) -> Text {
   (height, width) = (rng.between(4, 12), rng.between(4, 16))
-  (is_split_across, zone_width) = (rng.chance(0.5), rng.between(2, 6))
-  (zones, rocks) = (one_of(["WD", "DW"], edit rng), rng.float() * 0.5)
+  (is_split_across, band_width) = (rng.chance(0.5), rng.between(2, 6))
+  (bands, rocks) = (one_of(["WD", "DW"], edit rng), rng.float() * 0.5)
 
   // These often fall outside the field.
   (pond_row, pond_column, track) = (rng.below(2 * height), rng.below(width), rng.below(3 * width))
@@ -23,7 +23,7 @@ pub fn rough_field(edit rng: random.Rng) -> Text {
   for row in 0..height {
     var marks = ""
     for column in 0..width {
-      mark = zones[(if is_split_across { row } else { column }) / zone_width % 2..][..1]
+      mark = bands[(if is_split_across { row } else { column }) / band_width % 2..][..1]
       is_pond = 0 <= row - pond_row < 2 and 0 <= column - pond_column < 4
       is_unusable = is_pond or rng.chance(rocks)
       marks.add(if column == track { "." } else if is_unusable { mark.lower_ascii() } else { mark })
@@ -65,7 +65,7 @@ pub fn zoned_trial(edit rng: random.Rng) -> Trial {
   var patches = Map<(Int, Int), Int>(), drawing = ""
   for row, grounds in trial.field.rows {
     for column, ground in grounds {
-      own = letters[Int(ground.zone() else field.Treatment.dry)]
+      own = letters[Int(ground.treatment() else field.Treatment.dry)]
       patch = copy patches.get_or_insert((row / height, column / width), rng.below(12))
       drawing.add(own[patch % own.size..][..1])
     }

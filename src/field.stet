@@ -1,4 +1,4 @@
-// The field as the student drew it: its grid, irrigation zones and unusable spots.
+// The field as the student drew it: its grid, its watered and dry ground, and its unusable spots.
 
 pub type Treatment = watered | dry
 
@@ -7,11 +7,11 @@ pub table Treatment.other(self) -> Treatment {
   :dry     => :watered
 }
 
-// What one cell of the grid is. An unusable spot still has a zone, since water that falls on it
-// reaches its neighbors all the same.
+// What one cell of the grid is. An unusable spot still has a treatment, since water that falls on
+// it reaches its neighbors all the same.
 pub type Ground = usable(Treatment) | unusable(Treatment) | outside
 
-pub table Ground.zone(self) -> Treatment? {
+pub table Ground.treatment(self) -> Treatment? {
   :usable(treatment) or :unusable(treatment) => treatment
   :outside                                   => none
 }
@@ -52,8 +52,8 @@ table ground_of(mark: Char) -> Ground? {
 // The key to the drawing, as the README gives it.
 spec fn mark_for(ground: Ground) -> Char {
   match ground {
-    :usable(zone) => if zone == :watered { 'W' } else { 'D' }
-    :unusable(zone) => if zone == :watered { 'w' } else { 'd' }
+    :usable(treatment) => if treatment == :watered { 'W' } else { 'D' }
+    :unusable(treatment) => if treatment == :watered { 'w' } else { 'd' }
     :outside => '.'
   }
 }
@@ -149,7 +149,7 @@ pub type Buffer = Int where 1 <= it <= 1 << 56
 fn Field.is_near(self, at: Position, treatment: Treatment, buffer: Buffer) -> Bool {
   for row in max(at.row - buffer, 0)..min(at.row + buffer + 1, @rows.size) {
     for column in max(at.column - buffer, 0)..min(at.column + buffer + 1, @width) {
-      if @rows[row][column].zone() == treatment { return true }
+      if @rows[row][column].treatment() == treatment { return true }
     }
   }
 
@@ -165,7 +165,7 @@ pub spec fn Field.suits(self, at: Position, treatment: Treatment, buffer: Int) -
       every column in 0..@rows[row].size {
         if (row - at.row).abs() <= buffer and (column - at.column).abs() <= buffer {
           match @rows[row][column] {
-            :usable(zone) | :unusable(zone) => zone == treatment
+            :usable(nearby) | :unusable(nearby) => nearby == treatment
             :outside => true
           }
         }

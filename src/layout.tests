@@ -50,7 +50,7 @@ test "a layout that misuses a variety is refused" {
 }
 
 test "a layout that misuses the ground is refused" {
-  // These are unusable, in the buffer, in the other zone and off the field.
+  // These are unusable, in the buffer, on the other treatment's ground and off the field.
   (row, column) = each((0, 4), (1, 0), (3, 4), (0, 5))
   expect accept_changed((edit plots) => { plots[0].at = Position { row, column } }) fails :ground
   expect accept_changed((edit plots) => { plots[0].at = plots[1].at }) fails :repeat

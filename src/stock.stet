@@ -26,6 +26,9 @@ pub fn Stock.packets_left(self, variety: Size) -> Int {
 }
 
 pub fn Stock.assign(edit self, variety: Size, treatment: Treatment) {
+  // Both are needed. The first is a contract, which the compiler relies on for the arithmetic
+  // below, but a caller that didn't prove it would only get a guard, and could crash. The second
+  // makes every caller prove it, but removes no guard.
   require @packets_left(variety) > 0
   proved require @packets_left(variety) > 0
 
