@@ -6,6 +6,7 @@
 import random
 import ./grouping { Grouping, Slot }
 import ./varieties { Variety }
+import ./zones { ZoneIndex }
 
 table Flaw                    | cost: Int {
   block_of_references_alone   | 1 << 44  // It would test none of the other varieties.
@@ -161,7 +162,7 @@ pub fn improve(
 }
 
 // Whether the variety could move to the other slot's zone. References stay where they were put.
-fn Search.can_enter_zone(self, from: Slot, to: Slot, zones: [Size]) -> Bool {
+fn Search.can_enter_zone(self, from: Slot, to: Slot, zones: [ZoneIndex]) -> Bool {
   (mover, zone) = (@groups.variety_in(from), zones[to.block])
   @kinds[mover] != :reference and @groups.blocks_of[mover].all(block => zones[block] != zone)
 }
@@ -169,7 +170,7 @@ fn Search.can_enter_zone(self, from: Slot, to: Slot, zones: [Size]) -> Bool {
 // The same, for blocks that lie in these zones. No variety enters a zone that has it already.
 pub fn improve_in_zones(
   take groups: Grouping,
-  zones: [Size],
+  zones: [ZoneIndex],
   varieties: [Variety],
   other_treatment: Grouping?,
   edit rng: random.Rng,

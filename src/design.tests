@@ -265,19 +265,19 @@ test "in rough zones, blocks are small and numbered by zone, and each zone sows 
     for treatment in Treatment.all {
       sown = made.plots.filter(plot => plot.treatment == treatment).sorted_by(plot => plot.block)
       expect sown.chunks_by(plot => plot.block).all(block => 2 <= block.size <= wishes.block_size)
-      expect sown.filter_map(plot => trial.zone_at(plot.at)).is_sorted()
-      counts = sown.chunks_by(plot => trial.zone_at(plot.at)).map(zone => {
+      expect sown.filter_map(plot => trial.zone_letter_at(plot.at)).is_sorted()
+      counts = sown.chunks_by(plot => trial.zone_letter_at(plot.at)).map(plots => {
         List.filled_by(
           trial.varieties.size,
-          variety => Size(zone.count(plot => plot.variety == variety)),
+          variety => Size(plots.count(plot => plot.variety == variety)),
         )
       })
 
       // Only references have to stay in the zones that they were given.
-      planned = given[Int(treatment)].map(zone => zone.plot_counts).filter(zone => zone.sum() > 0)
-      expect counts.map(zone => zone.sum()) == planned.map(zone => zone.sum())
+      planned = given[Int(treatment)].map(part => part.plot_counts).filter(each => each.sum() > 0)
+      expect counts.map(each => each.sum()) == planned.map(each => each.sum())
       for index, variety in trial.varieties {
-        (has, had) = (counts.map(zone => zone[index]), planned.map(zone => zone[index]))
+        (has, had) = (counts.map(each => each[index]), planned.map(each => each[index]))
         expect has.sum() == had.sum() and (has == had or not variety.is_reference)
       }
     }
@@ -290,9 +290,11 @@ test "the random seed chooses which zone lacks a variety, whatever its seed" {
   for random_seed in 0..150 {
     plots = design(trial, usual_wishes, :rows, random_seed).plots
     for variety in [Size(1), 2, 3] {
-      for zone in "ABC".chars {
-        if not plots.any(plot => plot.variety == variety and trial.zone_at(plot.at) == zone) {
-          absences.increment((variety, zone))
+      for letter in "ABC".chars {
+        if not plots.any(
+          plot => plot.variety == variety and trial.zone_letter_at(plot.at) == letter
+        ) {
+          absences.increment((variety, letter))
         }
       }
     }

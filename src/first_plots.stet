@@ -5,6 +5,7 @@
 
 import ./field { Treatment }
 import ./zone_plan { Partner, ZonePlan }
+import ./zones { ZoneIndex }
 
 data Tactic {
   leader: Treatment?,  // It has the first pick of the seed. With none, the treatments take turns.
@@ -16,7 +17,7 @@ data Tactic {
 fn link_choices(
   plan: ZonePlan,
   treatment: Treatment,
-  zone: Size,
+  zone: ZoneIndex,
   saves_references: Bool,
 ) -> List<Size> {
   references = plan.references_in_turn(treatment, zone)
@@ -31,7 +32,7 @@ fn link_choices(
 pub fn open_block(
   edit plan: ZonePlan,
   treatment: Treatment,
-  zone: Size,
+  zone: ZoneIndex,
   saves_references: Bool,
   partner: Partner,
 ) -> Bool {
@@ -56,7 +57,7 @@ fn zone_choices(
   treatment: Treatment,
   variety: Size,
   is_thrifty: Bool,
-) -> List<Size> {
+) -> List<ZoneIndex> {
   has_reference_seed = plan.has_reference_seed()
   plan.spread(treatment).zones_by((zone, share) => {
     cost = if is_thrifty and not share.has_gap() { (1, -share.next_block_room()) } else { (0, 0) }

@@ -7,13 +7,13 @@ import ./trial { Trial }
 // The plots of one row that have no gap of more than two between them.
 data Run { row: Int, columns: List<Int> }
 
-fn runs(trial: Trial, treatment: Treatment, zone: Char? = none) -> List<Run> {
+fn runs(trial: Trial, treatment: Treatment, letter: Char? = none) -> List<Run> {
   var found = List<Run>()
   for row in 0..trial.field.rows.size {
     columns = List.filled_by(trial.field.width, column => Int(column)).filter(column => {
       at = Position { row, column }
       trial.field.trial_treatment(at, trial.buffer) == treatment
-        and (zone is none or trial.zone_at(at) == zone)
+        and (letter is none or trial.zone_letter_at(at) == letter)
     })
 
     for column in columns {

@@ -18,13 +18,18 @@ const zone_column = 4
 fn label_lines(layout: Layout, packet: Packet, code: Str) -> List<Text> {
   plot = packet.plot
   seeds = layout.trial.seeds_per_plot.with_noun("seed", "seeds")
-  zone = if layout.trial.zone_at(plot.at) is some(letter) { "zone {letter}, " } else { "" }
+  in_zone = if layout.trial.zone_letter_at(plot.at) is some(letter) {
+    "zone {letter}, "
+  } else {
+    ""
+  }
+
   [
     "Packet {packet.number} of {layout.planned.size}",
     layout.trial.varieties[plot.variety].name,
     "variety {naming.variety_number(layout.trial, plot.variety)}, {seeds}",
     "row {plot.at.row + 1}, column {plot.at.column + 1}",
-    "{plot.treatment.name.upper_ascii()}, {zone}block {naming.block_name(plot.treatment, plot.block)}",
+    "{plot.treatment.name.upper_ascii()}, {in_zone}block {naming.block_name(plot.treatment, plot.block)}",
     "layout {code}",
   ]
 }
@@ -80,7 +85,10 @@ pub fn spreadsheet(layout: Layout) -> Text {
       "{layout.trial.seeds_per_plot}",
       code,
     ]
-    if layout.trial.zone_at(plot.at) is some(zone) { cells.insert(zone_column, "{zone}") }
+    if layout.trial.zone_letter_at(plot.at) is some(letter) {
+      cells.insert(zone_column, "{letter}")
+    }
+
     writer.write_row(cells)
   }
 

@@ -48,7 +48,7 @@ pub fn Layout.withdrawn(self) -> List<Int> {
 }
 
 pub fn Layout.plots_in(self, zone: Zone) -> List<Plot> {
-  @plots.filter(plot => @trial.zone_at(plot.at) == zone.letter)
+  @plots.filter(plot => @trial.zone_letter_at(plot.at) == zone.letter)
 }
 
 // How many plots in this part of the field the trial could use, but has no packet for. A lost plot
@@ -114,9 +114,9 @@ spec fn has_no_repeats(plots: [Plot]) -> Bool {
 // Every plot has a zone, and every block lies in just one.
 spec fn has_blocks_in_zones(trial: Trial, plots: [Plot]) -> Bool {
   every a in plots {
-    trial.zone_at(a.at) is not none and every b in plots {
+    trial.zone_letter_at(a.at) is not none and every b in plots {
       if a.treatment == b.treatment and a.block == b.block {
-        trial.zone_at(a.at) == trial.zone_at(b.at)
+        trial.zone_letter_at(a.at) == trial.zone_letter_at(b.at)
       }
     }
   }
@@ -126,7 +126,8 @@ spec fn has_blocks_in_zones(trial: Trial, plots: [Plot]) -> Bool {
 spec fn is_once_in_a_zone(trial: Trial, plots: [Plot]) -> Bool {
   every index, plot in plots {
     every earlier in plots[..index] {
-      if earlier.variety == plot.variety and trial.zone_at(earlier.at) == trial.zone_at(plot.at) {
+      if earlier.variety == plot.variety
+          and trial.zone_letter_at(earlier.at) == trial.zone_letter_at(plot.at) {
         plot.variety < trial.varieties.size and trial.varieties[plot.variety].is_reference
       }
     }
@@ -244,10 +245,12 @@ fn check_block_zones(trial: Trial, plots: [Plot]) -> Bool {
   claim result == has_blocks_in_zones(trial, plots)
 
   plots.all(a => {
-    zone = trial.zone_at(a.at)
-    zone is not none
+    letter = trial.zone_letter_at(a.at)
+    letter is not none
       and plots.all(
-        b => a.block != b.block or a.treatment != b.treatment or trial.zone_at(b.at) == zone
+        b => a.block != b.block
+          or a.treatment != b.treatment
+          or trial.zone_letter_at(b.at) == letter
       )
   })
 }
@@ -258,7 +261,7 @@ fn check_zone_repeats(trial: Trial, plots: [Plot]) -> Bool {
 
   var entries = Set<(Char?, Size)>()
   for plot in plots {
-    is_new = entries.add((trial.zone_at(plot.at), plot.variety))
+    is_new = entries.add((trial.zone_letter_at(plot.at), plot.variety))
     if not (is_new or trial.varieties[plot.variety].is_reference) { return false }
   }
 

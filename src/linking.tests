@@ -14,17 +14,17 @@ test "repeats to spare in some zones don't link another" {
 
 // Nash-Williams's condition for splitting a graph's vertices and keeping it connected: any set of
 // zones has the plots to join its own blocks and the clusters that there would be without it.
-fn has_plots_to_link(zones: [Sowing], variety_count: Size) -> Bool {
+fn has_plots_to_link(sowings: [Sowing], variety_count: Size) -> Bool {
   sown = List
     .filled_by(variety_count, variety => Size(variety))
-    .filter(variety => zones.any(zone => zone.plot_counts[variety] > 0))
-  for chosen in 0..1 << zones.size {
+    .filter(variety => sowings.any(each => each.plot_counts[variety] > 0))
+  for chosen in 0..1 << sowings.size {
     var clusters = UnionFind.new(), surplus = 1
-    for index, zone in zones {
+    for index, each in sowings {
       if ((chosen >> index) & 1) == 1 {
-        surplus += zone.plot_counts.sum() - zone.block_sizes.size
+        surplus += each.plot_counts.sum() - each.block_sizes.size
       } else {
-        members = sown.filter(variety => zone.plot_counts[variety] > 0)
+        members = sown.filter(variety => each.plot_counts[variety] > 0)
         for variety in members { _ = clusters.union(members[0], variety) }
       }
     }
@@ -51,18 +51,18 @@ test "zones are linked whenever they can be, and each keeps its own plots" (seed
   var rng = random.new(seed)
   for _ in 0..50 {
     variety_count = rng.between(4, 20)
-    zones = List.filled_by(rng.between(1, 6), _ => draw_sowing(variety_count, edit rng))
-    expect can_link(zones) == has_plots_to_link(zones, variety_count)
-    if not can_link(zones) { continue }
+    sowings = List.filled_by(rng.between(1, 6), _ => draw_sowing(variety_count, edit rng))
+    expect can_link(sowings) == has_plots_to_link(sowings, variety_count)
+    if not can_link(sowings) { continue }
 
-    groups = Grouping.of(deal(zones, edit rng), variety_count)
+    groups = Grouping.of(deal(sowings, edit rng), variety_count)
     for block in 0..groups.blocks.size { expect groups.are_linked(0, block) }
 
     var first = 0
-    for zone in zones {
-      own = Grouping.of(groups.blocks[first..][..zone.block_sizes.size], variety_count)
-      expect own.blocks.map(block => Set.of(block).size) == zone.block_sizes
-      expect own.blocks_of.map(blocks => blocks.size) == zone.plot_counts
+    for each in sowings {
+      own = Grouping.of(groups.blocks[first..][..each.block_sizes.size], variety_count)
+      expect own.blocks.map(block => Set.of(block).size) == each.block_sizes
+      expect own.blocks_of.map(blocks => blocks.size) == each.plot_counts
       first += own.blocks.size
     }
   }

@@ -24,7 +24,7 @@ pub fn layout_code(layout: Layout) -> Text {
   var contents = "{layout.trial.seeds_per_plot}\n"
   for plot in layout.planned {
     contents.add("{plot.at.row} {plot.at.column} {block_name(plot.treatment, plot.block)} ")
-    if layout.trial.zone_at(plot.at) is some(zone) { contents.add("{zone} ") }
+    if layout.trial.zone_letter_at(plot.at) is some(letter) { contents.add("{letter} ") }
     contents.add("{plot.variety} {layout.trial.varieties[plot.variety].name}\n")
   }
 

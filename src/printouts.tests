@@ -62,7 +62,7 @@ fn expected_on_map(made: Layout, at: Position) -> MapCell {
 // The letters of the zones that these plots are in, in order.
 fn letters_of(made: Layout, is_wanted: fn(Plot) -> Bool) -> Text {
   letters = "ABCDEFGHIJKLMNOPQRSTUVWXYZ".char_list().filter(letter => {
-    made.plots.any(plot => is_wanted(plot) and made.trial.zone_at(plot.at) == letter)
+    made.plots.any(plot => is_wanted(plot) and made.trial.zone_letter_at(plot.at) == letter)
   })
 
   Text.from_chars(letters)
@@ -73,7 +73,7 @@ fn letters_of(made: Layout, is_wanted: fn(Plot) -> Bool) -> Text {
 fn expected_zone_key(made: Layout) -> List<Text> {
   var lines = List<Text>(), numbered = [0, 0]
   for zone in made.trial.all_zones() {
-    own = made.planned.filter(plot => made.trial.zone_at(plot.at) == zone.letter)
+    own = made.planned.filter(plot => made.trial.zone_letter_at(plot.at) == zone.letter)
     initial = zone.treatment.name[..1].upper_ascii()
     var first = numbered[Int(zone.treatment)] + 1
     var last = first + Set.of(own.map(plot => plot.block)).size - 1
@@ -143,7 +143,7 @@ fn check_labels(made: Layout, code: Str) {
   for index, plot in made.plots {
     (variety, seeds) = (made.trial.varieties[plot.variety], made.trial.seeds_per_plot)
     (packet, row, column) = (index + 1, plot.at.row + 1, plot.at.column + 1)
-    (on_label, in_row) = match made.trial.zone_at(plot.at) {
+    (on_label, in_row) = match made.trial.zone_letter_at(plot.at) {
       some(letter) => ("zone {letter}, ", "{letter}|")
       none => ("", "")
     }
@@ -211,7 +211,9 @@ fn check_zone_figures(made: Layout) {
     for row in 0..made.trial.field.rows.size {
       for column in 0..made.trial.field.width {
         at = Position { row, column }
-        if made.trial.zone_at(at) == zone.letter { marks.push(expected_on_map(made, at).mark) }
+        if made.trial.zone_letter_at(at) == zone.letter {
+          marks.push(expected_on_map(made, at).mark)
+        }
       }
     }
 

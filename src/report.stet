@@ -108,7 +108,7 @@ fn zone_table(layout: Layout) -> Text {
 // The letters of the variety's zones, such as ABD, or a dash if it's left out.
 fn zones_of(layout: Layout, variety: Size) -> Text {
   own = layout.plots.filter(plot => plot.variety == variety)
-  letters = Set.of(own.filter_map(plot => layout.trial.zone_at(plot.at))).keys().sorted()
+  letters = Set.of(own.filter_map(plot => layout.trial.zone_letter_at(plot.at))).keys().sorted()
   if letters.is_empty() { "-" } else { Text.from_chars(letters) }
 }
 

@@ -8,7 +8,7 @@ import ./field { Treatment }
 import ./linking { Sowing }
 import ./share { Quota, Share }
 import ./trial { Trial, Wishes }
-import ./zones { Zones }
+import ./zones { Zone, ZoneIndex, Zones }
 
 // The shares are in letter order.
 pub type Spread { pub readonly shares: List<Share>, is_reference: List<Bool> }
@@ -19,10 +19,9 @@ pub fn Spread.new(trial: Trial, zones: Zones, treatment: Treatment, wishes: Wish
   block_size = min(wishes.block_size, included.size)
   per_block = min(wishes.references_per_block, included.count(variety => is_reference[variety]))
   var shares = List<Share>()
-  for zone in zones.all {
+  for Zone { letter, .. } in zones.all {
     site = Site.of(trial.field, block_size, at => {
-      zones.letter_at(at) == zone.letter
-        and trial.field.trial_treatment(at, trial.buffer) == treatment
+      zones.letter_at(at) == letter and trial.field.trial_treatment(at, trial.buffer) == treatment
     })
 
     if site.capacity() > 0 { shares.push(Share(site, is_reference.size, per_block)) }
@@ -31,10 +30,10 @@ pub fn Spread.new(trial: Trial, zones: Zones, treatment: Treatment, wishes: Wish
   Spread { shares, is_reference }
 }
 
-// Returns the indexes of the shares. Earlier letters win ties.
-pub fn Spread.zones_by<K: Ordered>(self, key: fn(Size, Share) -> K) -> List<Size> {
+// Earlier letters win ties.
+pub fn Spread.zones_by<K: Ordered>(self, key: fn(ZoneIndex, Share) -> K) -> List<ZoneIndex> {
   keys = List.filled_by(@shares.size, zone => key(zone, @shares[zone]))
-  var zones = List.filled_by(@shares.size, zone => Size(zone))
+  var zones = List.filled_by(@shares.size, zone => ZoneIndex(zone))
   zones.sort_with((a, b) => keys[a] < keys[b])
   zones
 }
@@ -51,13 +50,15 @@ pub fn Spread.lag(self) -> Int {
   quotas.sum(quota => max(min(quota.enough, most - 1) - quota.has, 0))
 }
 
-pub fn Spread.limit_plots(edit self, zone: Size, limit: Int) { @shares[zone].limit_plots(limit) }
+pub fn Spread.limit_plots(edit self, zone: ZoneIndex, limit: Int) {
+  @shares[zone].limit_plots(limit)
+}
 
 pub fn Spread.lift_limits(edit self) {
   for edit share in @shares { share.limit_plots(share.site.capacity()) }
 }
 
-fn Spread.count(edit self, variety: Size, zone: Size, change: Int) {
+fn Spread.count(edit self, variety: Size, zone: ZoneIndex, change: Int) {
   @shares[zone].count(variety, @is_reference[variety], change)
 }
 
@@ -68,19 +69,19 @@ fn Spread.can_link(self) -> Bool {
   }))
 }
 
-fn Spread.can_take(self, variety: Size, zone: Size) -> Bool {
+fn Spread.can_take(self, variety: Size, zone: ZoneIndex) -> Bool {
   not @shares[zone].is_full()
     and (@is_reference[variety] or @shares[zone].plot_counts[variety] == 0)
 }
 
 // A repeat links any block that it opens. A variety's first plot doesn't, so it needs a gap.
-pub fn Spread.with_plot(take self, variety: Size, zone: Size) -> Spread? {
+pub fn Spread.with_plot(take self, variety: Size, zone: ZoneIndex) -> Spread? {
   if not @can_take(variety, zone) { return none }
   @count(variety, zone, 1)
   if @shares[zone].can_fill() { self } else { none }
 }
 
-pub data Route { from: Size, to: Size }
+pub data Route { from: ZoneIndex, to: ZoneIndex }
 
 // Moves the non-reference variety with the fewest plots, since it's least likely to be a link.
 fn Spread.shifted(take self, route: Route) -> Spread? {
@@ -113,10 +114,10 @@ pub fn Spread.evening_routes(self) -> List<Route> {
 pub type Move =
   | shift_other(Route)  // `shifted` chooses which non-reference variety goes
   | shift_reference(reference: Size, Route)
-  | add_reference(reference: Size, zone: Size)
-  | drop_replicate(variety: Size, zone: Size)
+  | add_reference(reference: Size, zone: ZoneIndex)
+  | drop_replicate(variety: Size, zone: ZoneIndex)
 
-fn Move.zones(self) -> List<Size> {
+fn Move.zones(self) -> List<ZoneIndex> {
   match self {
     :shift_other(route) | :shift_reference(_, route) => [route.from, route.to]
     :add_reference(_, zone) | :drop_replicate(_, zone) => [zone]
@@ -148,13 +149,13 @@ pub fn Spread.with_moves(self, moves: [Move]) -> Spread? {
   if changed.is_sound(moves.flat_map(move => move.zones())) { changed } else { none }
 }
 
-fn Spread.is_sound(self, changed_zones: [Size]) -> Bool {
+fn Spread.is_sound(self, changed_zones: [ZoneIndex]) -> Bool {
   changed_zones.all(zone => @shares[zone].can_fill() and not @shares[zone].has_lone_plot())
     and @can_link()
 }
 
 // Gives a plot to a reference that has far fewer. The blocks can always still be filled and linked.
-pub fn Spread.hand_over(edit self, zone: Size, ahead: Size, behind: Size) {
+pub fn Spread.hand_over(edit self, zone: ZoneIndex, ahead: Size, behind: Size) {
   require @shares[zone].plot_counts[ahead] > @shares[zone].plot_counts[behind] + 1
 
   @count(ahead, zone, -1)
@@ -163,12 +164,12 @@ pub fn Spread.hand_over(edit self, zone: Size, ahead: Size, behind: Size) {
 
 // Gives the variety one more plot, and the zone one more plot. If the variety is there already, it
 // goes to another zone, and a chain of other varieties moves up to make way.
-pub fn Spread.with_repeat(self, variety: Size, zone: Size) -> Spread? {
+pub fn Spread.with_repeat(self, variety: Size, zone: ZoneIndex) -> Spread? {
   if @can_take(variety, zone) { return @with_plot(variety, zone) }
   if @shares[zone].is_full() or @shares.all(share => share.plot_counts[variety] > 0) { return none }
 
   // Each spread is one plot short in the zone that's at the same index.
-  var gaps: List<Size> = [zone], spreads: List<Spread> = [self], next = 0
+  var gaps: List<ZoneIndex> = [zone], spreads: List<Spread> = [self], next = 0
   while next < gaps.size {
     for from in 0..@shares.size {
       if gaps.has(from) { continue }

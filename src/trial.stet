@@ -19,7 +19,7 @@ pub data Trial {
 // own blocks from 0.
 pub data Plot { at: Position, treatment: Treatment, block: Size, variety: Size }
 
-pub fn Trial.zone_at(self, at: Position) -> Char? { (try @zones).letter_at(at) }
+pub fn Trial.zone_letter_at(self, at: Position) -> Char? { (try @zones).letter_at(at) }
 
 // In letter order. There are none unless the student drew them.
 pub fn Trial.all_zones(self) -> List<Zone> {

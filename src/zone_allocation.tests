@@ -23,9 +23,9 @@ fn strips(watered: [Size], dry: [Size]) -> Text {
 fn counts(drawing: Str, references: [Size], others: [Size], wishes: Wishes = usual) -> Text {
   first = references.size
   allocated(zoned_trial(drawing, references, others), wishes)
-    .map(zones => {
-      zones
-        .map(zone => "{zone.plot_counts[..first].sum()}+{zone.plot_counts[first..].sum()}")
+    .map(parts => {
+      parts
+        .map(part => "{part.plot_counts[..first].sum()}+{part.plot_counts[first..].sum()}")
         .join(" ")
     })
     .join(" / ")
@@ -68,18 +68,18 @@ test "on roomy ground, seed and zones alone settle the counts" (seed: Int) {
     given = allocated(zoned_trial(drawing, List.filled(first, Size(999)), others), wishes)
     most = min(watered, wishes.replicates) + min(dry, wishes.replicates)
     for index, packets in others {
-      expect given.sum(zones => zones.sum(zone => zone.plot_counts[first + index]))
+      expect given.sum(parts => parts.sum(part => part.plot_counts[first + index]))
         == min(packets, most)
     }
 
-    for zones in given {
-      total = zones.sum(zone => zone.plot_counts[first..].sum())
-      for index, zone in zones {
-        expect zone.plot_counts[first..].sum() == (total - index).ceil_div(zones.size)
-        expect is_within_one(zone.plot_counts[..first])
-        sizes = zone.site.block_sizes(zone.plot_counts.sum())
+    for parts in given {
+      total = parts.sum(part => part.plot_counts[first..].sum())
+      for index, part in parts {
+        expect part.plot_counts[first..].sum() == (total - index).ceil_div(parts.size)
+        expect is_within_one(part.plot_counts[..first])
+        sizes = part.site.block_sizes(part.plot_counts.sum())
         per_block = min(wishes.references_per_block, first)
-        expect zone.plot_counts[..first].sum() >= sizes.sum(size => min(per_block, size - 1))
+        expect part.plot_counts[..first].sum() >= sizes.sum(size => min(per_block, size - 1))
       }
     }
   }
@@ -118,23 +118,23 @@ test "on rough ground, no other way of sharing the zones would fit a replicate t
     trial.varieties[0] = Variety { name: "plenty", seeds: 99_999, is_reference: true }
     wishes = Wishes { ..drawn.wishes(edit rng), references_per_block: 1 }
     given = allocated(trial, wishes) catch Shortage(_) { continue }
-    for zones in given {
+    for parts in given {
       // The reference's own replicates may have taken more blocks than the others need.
       room =
-        zones.map(zone => min(most_others(zone.site), zone.site.capacity() - zone.plot_counts[0]))
+        parts.map(part => min(most_others(part.site), part.site.capacity() - part.plot_counts[0]))
       plots = List.filled_by(
         trial.varieties.size,
-        variety => Int(zones.sum(zone => zone.plot_counts[variety])),
+        variety => Int(parts.sum(part => part.plot_counts[variety])),
       )
       for variety in trial.included()[1..] {
-        sown = given.sum(each => each.sum(zone => zone.plot_counts[variety]))
+        sown = given.sum(each => each.sum(part => part.plot_counts[variety]))
         if sown == trial.packets(variety) or plots[variety] >= wishes.replicates { continue }
         var more = copy plots
         more[variety] += 1
         expect not can_deal(room, more[1..])
       }
 
-      others = zones.map(zone => zone.plot_counts[1..].sum())
+      others = parts.map(part => part.plot_counts[1..].sum())
       for zone, count in others {
         expect count >= room[zone] or others.all(other => other <= count + 1)
       }
@@ -161,9 +161,9 @@ test "a reference that runs out is shared evenly among roomy zones" (seed: Int) 
     others = List.filled_by(rng.between(8, 30), _ => Size(rng.between(4, 9)))
     trial = zoned_trial(strips(sizes, sizes), references, others)
     given = allocated(trial, drawn.wishes(edit rng))
-    plots = given.map(zones => zones.map(zone => zone.plot_counts[0]))
-    if plots.sum(zones => zones.sum()) == references[0] {
-      expect plots.all(zones => is_within_one(zones))
+    plots = given.map(parts => parts.map(part => part.plot_counts[0]))
+    if plots.sum(parts => parts.sum()) == references[0] {
+      expect plots.all(each => is_within_one(each))
     }
   }
 }
@@ -171,8 +171,8 @@ test "a reference that runs out is shared evenly among roomy zones" (seed: Int) 
 test "a zone that gets ahead doesn't keep another's share of a short reference" {
   drawing = strips([30, 30, 30, 30], [30, 30, 30, 30])
   trial = zoned_trial(drawing, [8, 999], List.filled(16, Size(4)))
-  for zones in allocated(trial, Wishes { ..usual, block_size: 2 }) {
-    expect zones.map(zone => zone.plot_counts[0]) == [1, 1, 1, 1]
+  for parts in allocated(trial, Wishes { ..usual, block_size: 2 }) {
+    expect parts.map(part => part.plot_counts[0]) == [1, 1, 1, 1]
   }
 }
 
@@ -190,7 +190,7 @@ test "a reference's replicate doesn't open a block that has no room for its refe
 test "a reference's last packet isn't kept for a zone that has no use for it" {
   trial = zoned_trial(strips([17, 13], [35]), [999, 9], [3, 2, 2, 2, 2, 3, 4, 6, 4, 6, 2, 3, 5, 2])
   given = allocated(trial, Wishes { ..usual, block_size: 3 })
-  expect given.sum(zones => zones.sum(zone => zone.plot_counts[1])) == 9
+  expect given.sum(parts => parts.sum(part => part.plot_counts[1])) == 9
 }
 
 test "on rough ground, references take turns in each zone for as long as their seed lasts" (
@@ -200,12 +200,12 @@ test "on rough ground, references take turns in each zone for as long as their s
   for _ in 0..10 {
     trial = drawn.zoned_trial(edit rng)
     given = allocated(trial, drawn.wishes(edit rng)) catch Shortage(_) { continue }
-    zones = given.flat_map(each => each)
+    parts = given.flat_map(each => each)
     references = trial.included().filter(variety => trial.varieties[variety].is_reference)
     for variety in references {
-      if zones.sum(zone => zone.plot_counts[variety]) == trial.packets(variety) { continue }
-      for zone in zones {
-        expect references.all(other => zone.plot_counts[other] <= zone.plot_counts[variety] + 1)
+      if parts.sum(part => part.plot_counts[variety]) == trial.packets(variety) { continue }
+      for part in parts {
+        expect references.all(other => part.plot_counts[other] <= part.plot_counts[variety] + 1)
       }
     }
   }
@@ -250,8 +250,8 @@ test "references that run out with fewer plots than there are blocks stay where 
 test "a doubled reference moves to a zone that lacks it, even if that opens a block" {
   wishes = Wishes { ..usual, block_size: 10 }
   trial = zoned_trial(strips([15, 11], [15, 11]), [999, 999], List.filled(19, Size(4)))
-  for zones in allocated(trial, wishes) {
-    expect zones.map(zone => copy zone.plot_counts[..2]) == [[1, 1], [1, 1]]
+  for parts in allocated(trial, wishes) {
+    expect parts.map(part => copy part.plot_counts[..2]) == [[1, 1], [1, 1]]
   }
 }
 
@@ -267,5 +267,5 @@ test "a doubled reference moves to a zone where it could have filled a block's l
   ]
   trial = zoned_trial(strips([14, 23, 14, 9], [34, 17, 17]), [8, 4], others)
   given = allocated(trial, Wishes { block_size: 5, replicates: 1, references_per_block: 2 })
-  expect given[0].map(zone => zone.plot_counts[0]) == [1, 1, 1, 1]
+  expect given[0].map(part => part.plot_counts[0]) == [1, 1, 1, 1]
 }

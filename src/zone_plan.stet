@@ -8,7 +8,7 @@ import ./spending { Spender }
 import ./spread { Move, Route, Spread }
 import ./stock { Stock }
 import ./trial { Trial, Wishes }
-import ./zones { Zones }
+import ./zones { ZoneIndex, Zones }
 
 pub type ZonePlan {
   pub readonly stock: Stock,
@@ -41,7 +41,12 @@ pub fn ZonePlan.has_seed_for_blocks(self, treatment: Treatment) -> Bool {
 
 // Whether it would take all of the reference's seed for the zones that are behind this one to catch
 // up.
-fn ZonePlan.is_owed_elsewhere(self, reference: Size, treatment: Treatment, zone: Size) -> Bool {
+fn ZonePlan.is_owed_elsewhere(
+  self,
+  reference: Size,
+  treatment: Treatment,
+  zone: ZoneIndex,
+) -> Bool {
   here = @spread(treatment).shares[zone].plot_counts[reference]
   var owed = 0
   for each in @spreads {
@@ -57,7 +62,7 @@ fn ZonePlan.is_owed_elsewhere(self, reference: Size, treatment: Treatment, zone:
 }
 
 // The references that have seed left, beginning with the one whose turn it is in this zone.
-pub fn ZonePlan.references_in_turn(self, treatment: Treatment, zone: Size) -> List<Size> {
+pub fn ZonePlan.references_in_turn(self, treatment: Treatment, zone: ZoneIndex) -> List<Size> {
   counts = @spread(treatment).shares[zone].plot_counts
   @references.filter(variety => @stock.packets_left(variety) > 0).sorted_by(variety => {
     must_wait = @is_owed_elsewhere(variety, treatment, zone)
@@ -66,25 +71,30 @@ pub fn ZonePlan.references_in_turn(self, treatment: Treatment, zone: Size) -> Li
 }
 
 // Whether no reference that has seed left has fewer plots in the zone than this one.
-fn ZonePlan.has_turn(self, reference: Size, treatment: Treatment, zone: Size) -> Bool {
+fn ZonePlan.has_turn(self, reference: Size, treatment: Treatment, zone: ZoneIndex) -> Bool {
   counts = @spread(treatment).shares[zone].plot_counts
   @references.all(other => counts[other] >= counts[reference] or @stock.packets_left(other) == 0)
 }
 
 // Finds room for a plot that the stock has set aside.
-pub fn ZonePlan.try_first_plot(edit self, treatment: Treatment, variety: Size, zone: Size) -> Bool {
+pub fn ZonePlan.try_first_plot(
+  edit self,
+  treatment: Treatment,
+  variety: Size,
+  zone: ZoneIndex,
+) -> Bool {
   @spreads[Int(treatment)] = @spread(treatment).with_plot(variety, zone) else return false
   true
 }
 
 // The plot that joins the link in a new block, so that it isn't alone.
-pub type Partner = first_plot(variety: Size) | shifted_from(zone: Size)
+pub type Partner = first_plot(variety: Size) | shifted_from(zone: ZoneIndex)
 
 // Opens a block with a repeat of `link`, and its partner.
 pub fn ZonePlan.try_new_block(
   edit self,
   treatment: Treatment,
-  zone: Size,
+  zone: ZoneIndex,
   link: Size,
   partner: Partner,
 ) -> Bool {
@@ -100,7 +110,7 @@ pub fn ZonePlan.try_new_block(
   true
 }
 
-fn ZonePlan.try_repeat(edit self, treatment: Treatment, variety: Size, zone: Size) -> Bool {
+fn ZonePlan.try_repeat(edit self, treatment: Treatment, variety: Size, zone: ZoneIndex) -> Bool {
   if @stock.packets_left(variety) == 0 { return false }
   @spreads[Int(treatment)] = @spread(treatment).with_repeat(variety, zone) else return false
   @stock.assign(variety, treatment)
@@ -108,7 +118,12 @@ fn ZonePlan.try_repeat(edit self, treatment: Treatment, variety: Size, zone: Siz
 }
 
 // Adds a reference if one is due in the zone, given that `coming` more plots will be sown.
-fn ZonePlan.try_due_reference(edit self, treatment: Treatment, zone: Size, coming: Size) -> Bool {
+fn ZonePlan.try_due_reference(
+  edit self,
+  treatment: Treatment,
+  zone: ZoneIndex,
+  coming: Size,
+) -> Bool {
   share = @spread(treatment).shares[zone]
   if share.is_full() { return false }
   share.is_reference_due(coming)
@@ -117,7 +132,7 @@ fn ZonePlan.try_due_reference(edit self, treatment: Treatment, zone: Size, comin
 }
 
 // Adds the references that the zone will be due once it has one more plot.
-pub fn ZonePlan.add_due_references(edit self, treatment: Treatment, zone: Size) {
+pub fn ZonePlan.add_due_references(edit self, treatment: Treatment, zone: ZoneIndex) {
   while @try_due_reference(treatment, zone, coming: 1) {}
 }
 
@@ -126,7 +141,7 @@ pub fn ZonePlan.add_due_references(edit self, treatment: Treatment, zone: Size) 
 pub fn ZonePlan.add_due_references_sparing(
   edit self,
   treatment: Treatment,
-  zone: Size,
+  zone: ZoneIndex,
   reference: Size,
 ) {
   if @stock.packets_left(reference) == 0 { return }
@@ -179,7 +194,7 @@ fn ZonePlan.try_missed_turn(edit self) -> Bool {
   false
 }
 
-pub fn ZonePlan.limit_plots(edit self, treatment: Treatment, zone: Size, limit: Int) {
+pub fn ZonePlan.limit_plots(edit self, treatment: Treatment, zone: ZoneIndex, limit: Int) {
   @spreads[Int(treatment)].limit_plots(zone, limit)
 }
 
@@ -188,7 +203,7 @@ pub fn ZonePlan.lift_limits(edit self) {
 }
 
 // A reference only joins a zone that's sown already, and doesn't jump its turn there.
-fn ZonePlan.zones_for_reference(self, treatment: Treatment, variety: Size) -> List<Size> {
+fn ZonePlan.zones_for_reference(self, treatment: Treatment, variety: Size) -> List<ZoneIndex> {
   spread = @spread(treatment)
   zones = spread.zones_by((_, share) => {
     (references, capacity) = (share.references + 1, share.site.capacity())

@@ -5,12 +5,13 @@
 import ./field { Treatment }
 import ./spread { Move, Route, Spread }
 import ./zone_plan { ZonePlan }
+import ./zones { ZoneIndex }
 
 // A reference that a zone could have, from another zone or else from the seed that's left.
-data Source { reference: Size, donor: Size? }
+data Source { reference: Size, donor: ZoneIndex? }
 
 // Plots that are sown already go first, from the zones whose blocks have the most.
-fn sources(plan: ZonePlan, treatment: Treatment, zone: Size, fewest: Int) -> List<Source> {
+fn sources(plan: ZonePlan, treatment: Treatment, zone: ZoneIndex, fewest: Int) -> List<Source> {
   if not plan.has_seed_for_blocks(treatment) { return [] }
   spread = plan.spread(treatment)
   here = spread.shares[zone].plot_counts
@@ -36,7 +37,7 @@ fn sources(plan: ZonePlan, treatment: Treatment, zone: Size, fewest: Int) -> Lis
 
 // The zone's non-reference variety that has the most plots, and then the least seed. Returns none
 // if each has only one plot.
-fn spare_replicate(plan: ZonePlan, treatment: Treatment, zone: Size) -> Size? {
+fn spare_replicate(plan: ZonePlan, treatment: Treatment, zone: ZoneIndex) -> Size? {
   counts = plan.spread(treatment).shares[zone].plot_counts
   plan.others.reversed()
     .filter(variety => counts[variety] > 0 and plan.stock.plots(variety, treatment) > 1)
@@ -48,8 +49,8 @@ fn spare_replicate(plan: ZonePlan, treatment: Treatment, zone: Size) -> Size? {
 fn making_room(
   plan: ZonePlan,
   treatment: Treatment,
-  zone: Size,
-  room_in: Size,
+  zone: ZoneIndex,
+  room_in: ZoneIndex,
   drops_replicate: Bool,
 ) -> List<Move>? {
   var moves = List<Move>()
@@ -80,7 +81,7 @@ fn try_new_reference(
   edit plan: ZonePlan,
   treatment: Treatment,
   reference: Size,
-  zone: Size,
+  zone: ZoneIndex,
   room: [Move],
 ) -> Bool {
   var attempt = copy plan
@@ -99,7 +100,7 @@ fn try_new_reference(
 
 // Gives one more reference to a zone whose neediest block has `fewest`. Dropping a replicate is the
 // last resort.
-fn supply_zone(edit plan: ZonePlan, treatment: Treatment, zone: Size, fewest: Int) -> Bool {
+fn supply_zone(edit plan: ZonePlan, treatment: Treatment, zone: ZoneIndex, fewest: Int) -> Bool {
   choices = sources(plan, treatment, zone, fewest)
   for drops_replicate in [false, true] {
     for Source { reference, donor } in choices {

@@ -7,13 +7,13 @@ import ./field { Position, Treatment }
 import ./layout { Layout }
 import ./trial { Plot, Trial, Wishes }
 
-data Block { number: Size, zone: Char?, size: Int, references: Int }
+data Block { number: Size, letter: Char?, size: Int, references: Int }
 
 fn blocks_of(made: Layout, treatment: Treatment) -> List<Block> {
   sown = made.plots.filter(plot => plot.treatment == treatment)
   sown.group_by(plot => plot.block).map((number, plots) => Block {
     number,
-    zone: made.trial.zone_at(plots[0].at),
+    letter: made.trial.zone_letter_at(plots[0].at),
     size: plots.size,
     references: plots.count(plot => made.trial.varieties[plot.variety].is_reference),
   })
@@ -50,9 +50,9 @@ test "with seed to spare, no block is short of references for another's sake or 
 }
 
 // The field has just one row.
-fn spare_plot(made: Layout, zone: Char?) -> Position? {
+fn spare_plot(made: Layout, letter: Char?) -> Position? {
   List.filled_by(made.trial.field.width, column => Position { row: 0, column }).first_where(at => {
-    made.trial.zone_at(at) == zone and made.plots.all(plot => plot.at != at)
+    made.trial.zone_letter_at(at) == letter and made.plots.all(plot => plot.at != at)
   })
 }
 
@@ -69,7 +69,7 @@ test "with seed to spare, no block is short of references while another has a pl
       blocks = blocks_of(made, treatment)
       if not blocks.any(block => block.is_short(asked)) { continue }
       for block in blocks {
-        is_zone_full = spare_plot(made, block.zone) is none
+        is_zone_full = spare_plot(made, block.letter) is none
         is_block_full = block.size == min(wishes.block_size, trial.varieties.size)
 
         // A block that's any smaller would need the plot for a reference of its own.
@@ -79,8 +79,8 @@ test "with seed to spare, no block is short of references while another has a pl
   }
 }
 
-fn plots_in(made: Layout, zone: Char?, variety: Size) -> Int {
-  made.plots.count(plot => plot.variety == variety and made.trial.zone_at(plot.at) == zone)
+fn plots_in(made: Layout, letter: Char?, variety: Size) -> Int {
+  made.plots.count(plot => plot.variety == variety and made.trial.zone_letter_at(plot.at) == letter)
 }
 
 // Whether the block could lose a reference, and leave its zone with evenly shared references, no
@@ -89,7 +89,7 @@ fn can_give(made: Layout, block: Block, peers: [Block], block_size: Int) -> Bool
   blocks_left = (peers.sum(peer => peer.size) - 1).ceil_div(block_size)
   block.size > 2
     and peers.all(peer => peer.references <= block.references)
-    and made.trial.included().all(variety => plots_in(made, block.zone, variety) <= blocks_left)
+    and made.trial.included().all(variety => plots_in(made, block.letter, variety) <= blocks_left)
 }
 
 // Tries moving the plot into each block of a zone that lacks its variety.
@@ -98,17 +98,17 @@ fn could_move(made: Layout, wishes: Wishes, plot: Plot) -> Bool {
   block_size = min(wishes.block_size, made.trial.varieties.size)
   blocks = blocks_of(made, plot.treatment)
   from = blocks.first_where(block => block.number == plot.block) else panic("it's in a block")
-  if not can_give(made, from, blocks.filter(block => block.zone == from.zone), block_size) {
+  if not can_give(made, from, blocks.filter(block => block.letter == from.letter), block_size) {
     return false
   }
 
   for to in blocks {
     leaves_more_short = from.references == asked and to.references + 1 != asked
-    if leaves_more_short or to.size == block_size or plots_in(made, to.zone, plot.variety) > 0 {
+    if leaves_more_short or to.size == block_size or plots_in(made, to.letter, plot.variety) > 0 {
       continue
     }
 
-    at = spare_plot(made, to.zone) else continue
+    at = spare_plot(made, to.letter) else continue
     moved = made.plots.filter(each => each != plot) + [Plot { ..plot, at, block: to.number }]
     _ = layout.accept(made.trial, moved) catch :links { continue }
     return true
@@ -125,7 +125,7 @@ test "no reference that's doubled in a zone could move to spare ground in one th
     (trial, wishes) = (drawn.tight_trial(least_packets, edit rng), drawn.wishes(edit rng))
     made = design.design(trial, wishes, :rows, seed) catch Shortage(_) { continue }
     for plot in made.plots {
-      is_doubled = plots_in(made, trial.zone_at(plot.at), plot.variety) > 1
+      is_doubled = plots_in(made, trial.zone_letter_at(plot.at), plot.variety) > 1
       expect not (is_doubled and could_move(made, wishes, plot))
     }
   }

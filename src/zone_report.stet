@@ -13,7 +13,7 @@ fn row(layout: Layout, zone: Zone) -> List<Text> {
     not trial.varieties[variety].is_reference and not sown.has(variety)
   })
 
-  spare = layout.count_spare(at => trial.zone_at(at) == zone.letter)
+  spare = layout.count_spare(at => trial.zone_letter_at(at) == zone.letter)
   [
     "{zone.letter}",
     zone.treatment.name,

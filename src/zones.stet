@@ -4,6 +4,10 @@ import ./field { Field, Position, Treatment }
 
 pub data Zone { letter: Char, treatment: Treatment }
 
+// While a trial is planned, a zone goes by its place among those of its treatment that have room
+// for a block, in letter order.
+pub type ZoneIndex = Size
+
 pub type Zones {
   letters: Map<Position, Char>,  // for the field's usable plots only
   pub readonly all: List<Zone>,  // in letter order
