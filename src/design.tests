@@ -250,7 +250,7 @@ test "in rough zones, blocks are small and numbered by zone, and each zone sows 
 ) {
   var rng = random.new(seed)
   for _ in 0..4 {
-    trial = drawn.zoned_trial(edit rng)
+    trial = drawn.rough_zoned_trial(edit rng)
     wishes = drawn.wishes(edit rng)
     made = design(trial, wishes, :rows, seed) catch refusal {
       expect refusal
@@ -285,7 +285,7 @@ test "in rough zones, blocks are small and numbered by zone, and each zone sows 
 }
 
 test "the random seed chooses which zone lacks a variety, whatever its seed" {
-  trial = examples.zoned_trial("AAABBBCCC.PPPP", [9], [9, 8, 7])
+  trial = examples.zoned_trial_of("AAABBBCCC.PPPP", [9], [9, 8, 7])
   var absences = Map<(Size, Char), Int>()
   for random_seed in 0..150 {
     plots = design(trial, usual_wishes, :rows, random_seed).plots
@@ -308,7 +308,7 @@ const example_list: [u8] = embed "../example/varieties.csv"
 test "on four strips, the example's second plots are all sown, and its efficiency is kept" {
   drawing = ["A", "P", "C", "Q"].map(letter => letter.repeat(8)).join(each("", ".")) + "/"
   trial = Trial {
-    ..examples.zoned_trial(drawing.repeat(32), [], []),
+    ..examples.zoned_trial_of(drawing.repeat(32), [], []),
     varieties: varieties.parse(example_list.utf8_lossy()),
     seeds_per_plot: 20,
   }
@@ -325,7 +325,7 @@ test "on four strips, the example's second plots are all sown, and its efficienc
 test "rough zones take their last variety on a reference's last packet, and refuse one more" (
   seed: Int,
 ) {
-  var rng = random.new(seed), trial = drawn.zoned_trial(edit rng)
+  var rng = random.new(seed), trial = drawn.rough_zoned_trial(edit rng)
   wishes = drawn.wishes(edit rng)
   (trial.seeds_per_plot, trial.varieties) = (1, trial_of("W", [999], [2]).varieties)
   while shortage(trial, wishes, ground_model.strip_lengths_in_zones) is none {

@@ -58,7 +58,7 @@ pub fn rough_trial(edit rng: random.Rng) -> Trial {
 }
 
 // Cuts a rough trial's field into patches, and gives each treatment up to four letters for them.
-pub fn zoned_trial(edit rng: random.Rng) -> Trial {
+pub fn rough_zoned_trial(edit rng: random.Rng) -> Trial {
   trial = rough_trial(edit rng)
   (height, width) = (rng.between(1, 6), rng.between(2, 10))
   letters = ["MAZC"[..rng.between(1, 4)], "BXND"[..rng.between(1, 4)]]
@@ -92,7 +92,7 @@ pub fn tight_trial(least_packets: Size, edit rng: random.Rng) -> Trial {
     drawing.add(".")
   }
 
-  examples.zoned_trial(drawing, references, others)
+  examples.zoned_trial_of(drawing, references, others)
 }
 
 pub fn wishes(edit rng: random.Rng) -> Wishes {
@@ -107,7 +107,7 @@ pub fn wishes(edit rng: random.Rng) -> Wishes {
 pub fn any_layout(seed: Int, has_zones: Bool = false) -> Layout {
   var rng = random.new(seed)
   loop {
-    trial = if has_zones { zoned_trial(edit rng) } else { rough_trial(edit rng) }
+    trial = if has_zones { rough_zoned_trial(edit rng) } else { rough_trial(edit rng) }
     direction = Direction.all[rng.below(2)]
     return design.design(trial, wishes(edit rng), direction, seed) catch allocation.Shortage(_) {
       continue

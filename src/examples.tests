@@ -38,7 +38,7 @@ pub fn ground_under(letters: Str) -> Text {
 }
 
 // The drawing is of the zones.
-pub fn zoned_trial(drawing: Str, reference_seeds: [Size], other_seeds: [Size]) -> Trial {
+pub fn zoned_trial_of(drawing: Str, reference_seeds: [Size], other_seeds: [Size]) -> Trial {
   trial = trial_of(ground_under(drawing), reference_seeds, other_seeds)
   Trial { ..trial, zones: zones.parse(drawing.replace("/", "\n"), trial.field) }
 }

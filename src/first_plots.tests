@@ -1,5 +1,5 @@
 import random
-import ./examples { zoned_trial }
+import ./examples { zoned_trial_of }
 import ./trial { Trial, Wishes }
 import ./zone_model
 
@@ -10,7 +10,8 @@ fn placed(trial: Trial, block_size: Size) -> ZonePlan? {
 
 // Returns each zone's reference plots and its others, as in "1+4 1+3 / 2+7".
 fn counts(drawing: Str, reference_seeds: [Size], other_seeds: [Size], block_size: Size) -> Text {
-  plan = placed(zoned_trial(drawing, reference_seeds, other_seeds), block_size) else return "none"
+  plan =
+    placed(zoned_trial_of(drawing, reference_seeds, other_seeds), block_size) else return "none"
   plan.spreads
     .map(spread => spread.shares.map(share => "{share.references}+{share.others}").join(" "))
     .join(" / ")

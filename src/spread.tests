@@ -1,8 +1,8 @@
-import ./examples { zoned_trial }
+import ./examples { zoned_trial_of }
 
 // Each word has the varieties of one watered zone, and 0 is a reference. Blocks have three plots.
 fn sown(drawing: Str, words: Str) -> Spread {
-  trial = zoned_trial(drawing, [9], [9, 9, 9, 9, 9])
+  trial = zoned_trial_of(drawing, [9], [9, 9, 9, 9, 9])
   wishes = Wishes { block_size: 3, replicates: 2, references_per_block: 1 }
   var spread = Spread(trial, trial.zones else panic("it has zones"), :watered, wishes)
   for zone, word in words.words().list() {
@@ -18,7 +18,7 @@ test "a zone has blocks on its own ground, and keeps room for their references" 
 }
 
 test "a block with a reference in every plot but one isn't short, though it's below request" {
-  trial = zoned_trial("AA.PP", [9, 9, 9], [9])
+  trial = zoned_trial_of("AA.PP", [9, 9, 9], [9])
   wishes = Wishes { block_size: 4, replicates: 1, references_per_block: 3 }
   var spread = Spread(trial, trial.zones else panic("it has zones"), :watered, wishes)
 

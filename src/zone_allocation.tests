@@ -1,6 +1,6 @@
 import ./blocks { Site }
 import ./drawn
-import ./examples { zoned_trial }
+import ./examples { zoned_trial_of }
 import ./varieties { Variety }
 
 const usual = Wishes { block_size: 4, replicates: 2, references_per_block: 1 }
@@ -22,7 +22,7 @@ fn strips(watered: [Size], dry: [Size]) -> Text {
 // Returns each zone's reference plots and its others, as in "1+4 1+3 / 2+7".
 fn counts(drawing: Str, references: [Size], others: [Size], wishes: Wishes = usual) -> Text {
   first = references.size
-  allocated(zoned_trial(drawing, references, others), wishes)
+  allocated(zoned_trial_of(drawing, references, others), wishes)
     .map(parts => {
       parts
         .map(part => "{part.plot_counts[..first].sum()}+{part.plot_counts[first..].sum()}")
@@ -65,7 +65,7 @@ test "on roomy ground, seed and zones alone settle the counts" (seed: Int) {
     (first, wishes) = (rng.between(1, 3), drawn.wishes(edit rng))
     others = List.filled_by(rng.between(4, 20), _ => Size(rng.between(2, 9)))
     drawing = strips(List.filled(watered, Size(100)), List.filled(dry, Size(100)))
-    given = allocated(zoned_trial(drawing, List.filled(first, Size(999)), others), wishes)
+    given = allocated(zoned_trial_of(drawing, List.filled(first, Size(999)), others), wishes)
     most = min(watered, wishes.replicates) + min(dry, wishes.replicates)
     for index, packets in others {
       expect given.sum(parts => parts.sum(part => part.plot_counts[first + index]))
@@ -113,7 +113,7 @@ test "on rough ground, no other way of sharing the zones would fit a replicate t
 ) {
   var rng = random.new(seed)
   for _ in 0..10 {
-    var trial = drawn.zoned_trial(edit rng)
+    var trial = drawn.rough_zoned_trial(edit rng)
     for edit variety in trial.varieties { variety.is_reference = false }
     trial.varieties[0] = Variety { name: "plenty", seeds: 99_999, is_reference: true }
     wishes = Wishes { ..drawn.wishes(edit rng), references_per_block: 1 }
@@ -159,7 +159,7 @@ test "a reference that runs out is shared evenly among roomy zones" (seed: Int) 
 
     // With four packets each, these can link the blocks without a reference.
     others = List.filled_by(rng.between(8, 30), _ => Size(rng.between(4, 9)))
-    trial = zoned_trial(strips(sizes, sizes), references, others)
+    trial = zoned_trial_of(strips(sizes, sizes), references, others)
     given = allocated(trial, drawn.wishes(edit rng))
     plots = given.map(parts => parts.map(part => part.plot_counts[0]))
     if plots.sum(parts => parts.sum()) == references[0] {
@@ -170,7 +170,7 @@ test "a reference that runs out is shared evenly among roomy zones" (seed: Int) 
 
 test "a zone that gets ahead doesn't keep another's share of a short reference" {
   drawing = strips([30, 30, 30, 30], [30, 30, 30, 30])
-  trial = zoned_trial(drawing, [8, 999], List.filled(16, Size(4)))
+  trial = zoned_trial_of(drawing, [8, 999], List.filled(16, Size(4)))
   for parts in allocated(trial, Wishes { ..usual, block_size: 2 }) {
     expect parts.map(part => part.plot_counts[0]) == [1, 1, 1, 1]
   }
@@ -188,7 +188,8 @@ test "a reference's replicate doesn't open a block that has no room for its refe
 }
 
 test "a reference's last packet isn't kept for a zone that has no use for it" {
-  trial = zoned_trial(strips([17, 13], [35]), [999, 9], [3, 2, 2, 2, 2, 3, 4, 6, 4, 6, 2, 3, 5, 2])
+  trial =
+    zoned_trial_of(strips([17, 13], [35]), [999, 9], [3, 2, 2, 2, 2, 3, 4, 6, 4, 6, 2, 3, 5, 2])
   given = allocated(trial, Wishes { ..usual, block_size: 3 })
   expect given.sum(parts => parts.sum(part => part.plot_counts[1])) == 9
 }
@@ -198,7 +199,7 @@ test "on rough ground, references take turns in each zone for as long as their s
 ) {
   var rng = random.new(seed)
   for _ in 0..10 {
-    trial = drawn.zoned_trial(edit rng)
+    trial = drawn.rough_zoned_trial(edit rng)
     given = allocated(trial, drawn.wishes(edit rng)) catch Shortage(_) { continue }
     parts = given.flat_map(each => each)
     references = trial.included().filter(variety => trial.varieties[variety].is_reference)
@@ -249,7 +250,7 @@ test "references that run out with fewer plots than there are blocks stay where 
 
 test "a doubled reference moves to a zone that lacks it, even if that opens a block" {
   wishes = Wishes { ..usual, block_size: 10 }
-  trial = zoned_trial(strips([15, 11], [15, 11]), [999, 999], List.filled(19, Size(4)))
+  trial = zoned_trial_of(strips([15, 11], [15, 11]), [999, 999], List.filled(19, Size(4)))
   for parts in allocated(trial, wishes) {
     expect parts.map(part => copy part.plot_counts[..2]) == [[1, 1], [1, 1]]
   }
@@ -265,7 +266,7 @@ test "a doubled reference moves to a zone where it could have filled a block's l
   others: List<Size> = [
     6, 4, 6, 2, 2, 2, 6, 2, 2, 4, 6, 4, 4, 2, 3, 4, 5, 4, 2, 4, 4, 5, 5, 6, 5, 3,
   ]
-  trial = zoned_trial(strips([14, 23, 14, 9], [34, 17, 17]), [8, 4], others)
+  trial = zoned_trial_of(strips([14, 23, 14, 9], [34, 17, 17]), [8, 4], others)
   given = allocated(trial, Wishes { block_size: 5, replicates: 1, references_per_block: 2 })
   expect given[0].map(part => part.plot_counts[0]) == [1, 1, 1, 1]
 }

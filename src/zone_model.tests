@@ -2,7 +2,7 @@
 // program's code it uses only `linking.can_link`, which has a model of its own.
 
 import random
-import ./examples { zoned_trial }
+import ./examples { zoned_trial_of }
 import ./linking { Sowing }
 import ./trial { Trial }
 
@@ -42,7 +42,7 @@ pub fn SmallTrial.trial(self) -> Trial {
     drawing.add(".")
   }
 
-  zoned_trial(drawing, @reference_seeds, @other_seeds)
+  zoned_trial_of(drawing, @reference_seeds, @other_seeds)
 }
 
 // Every way to have from none to `most` plots in each zone, with some in at least one.

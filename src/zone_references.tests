@@ -31,7 +31,12 @@ test "with seed to spare, no block is short of references for another's sake or 
 ) {
   var rng = random.new(seed)
   for is_rough in [false, false, true] {
-    var trial = if is_rough { drawn.zoned_trial(edit rng) } else { drawn.tight_trial(2, edit rng) }
+    var trial = if is_rough {
+      drawn.rough_zoned_trial(edit rng)
+    } else {
+      drawn.tight_trial(2, edit rng)
+    }
+
     for edit variety in trial.varieties {
       if variety.is_reference { variety.seeds = 99_999 }
     }
