@@ -1,6 +1,6 @@
 import ./drawn
 import ./examples { open_field, trial_of }
-import ./ground_model
+import ./ground_model { can_deal }
 
 const usual_wishes = Wishes { block_size: 4, replicates: 2, references_per_block: 1 }
 
@@ -126,17 +126,6 @@ fn Spending.references(self) -> List<Size> {
 
 fn Spending.others(self) -> List<Size> {
   @trial.included().filter(variety => not @trial.varieties[variety].is_reference)
-}
-
-// Finds out by dealing, each variety into the blocks that have the most room left.
-fn can_deal(take room: List<Int>, plot_counts: [Size]) -> Bool {
-  for count in plot_counts {
-    room.sort_by(left => -left)
-    if room.count(left => left > 0) < count { return false }
-    for block in 0..count { room[block] -= 1 }
-  }
-
-  true
 }
 
 fn Spending.capacity(self) -> Int { @room.values().max() else 0 }

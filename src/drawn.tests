@@ -81,18 +81,13 @@ pub fn rough_zoned_trial(edit rng: random.Rng) -> Trial {
 pub fn tight_trial(least_packets: Size, edit rng: random.Rng) -> Trial {
   references = List.filled_by(rng.between(1, 5), _ => Size(rng.between(1, 4) * least_packets))
   others = List.filled_by(rng.between(4, 30), _ => Size(rng.between(2, 6)))
-  var drawing = ""
-  for letters in ["ABCD", "PQRS"] {
+  sizes = List.filled_by(2, _ => {
     plots = (references.size + others.size) * rng.between(12, 24) / 10
     weights = List.filled_by(rng.between(2, 4), _ => rng.between(1, 6))
-    for zone, weight in weights {
-      drawing.add(letters[zone..][..1].repeat((plots * weight).ceil_div(weights.sum())))
-    }
+    weights.map(weight => Size((plots * weight).ceil_div(weights.sum())))
+  })
 
-    drawing.add(".")
-  }
-
-  examples.zoned_trial_of(drawing, references, others)
+  examples.zoned_trial_of(examples.row_of_zones(sizes[0], sizes[1]), references, others)
 }
 
 pub fn wishes(edit rng: random.Rng) -> Wishes {

@@ -30,6 +30,15 @@ pub fn trial_of(drawing: Str, reference_seeds: [Size], other_seeds: [Size]) -> T
   Trial { field: field.parse(drawing.replace("/", "\n")), buffer: 1, varieties, seeds_per_plot: 1 }
 }
 
+// A drawing of one row, with zones of these sizes and a track between the treatments.
+pub fn row_of_zones(watered: [Size], dry: [Size]) -> Text {
+  var drawing = ""
+  for index, size in watered { drawing.add("ABCD"[index..][..1].repeat(size)) }
+  drawing.add(".")
+  for index, size in dry { drawing.add("PQRST"[index..][..1].repeat(size)) }
+  drawing
+}
+
 // The field for a drawing of zones. Those from A to M are watered, and the rest are dry.
 pub fn ground_under(letters: Str) -> Text {
   marks = letters.char_list()

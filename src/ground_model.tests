@@ -90,3 +90,16 @@ pub fn fewest_links(lengths: [Int], block_size: Int, varieties: Int) -> Int? {
   blocks = try room.keys().filter(count => count > 0 and room[count] >= varieties + count - 1).min()
   blocks - 1
 }
+
+// Whether blocks or zones with this much room can hold these plots, with no variety twice in one.
+// It finds out by dealing each variety into those that have the most room left, and so shares no
+// code with `allocation.can_fill`.
+pub fn can_deal(take room: List<Int>, plot_counts: [Size]) -> Bool {
+  for count in plot_counts {
+    room.sort_by(left => -left)
+    if room.count(left => left > 0) < count { return false }
+    for index in 0..count { room[index] -= 1 }
+  }
+
+  true
+}

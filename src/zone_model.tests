@@ -2,7 +2,7 @@
 // program's code it uses only `linking.can_link`, which has a model of its own.
 
 import random
-import ./examples { zoned_trial_of }
+import ./examples { row_of_zones, zoned_trial_of }
 import ./linking { Sowing }
 import ./trial { Trial }
 
@@ -33,16 +33,7 @@ pub fn draw(edit rng: random.Rng) -> SmallTrial {
 }
 
 pub fn SmallTrial.trial(self) -> Trial {
-  var drawing = ""
-  for treatment, sizes in @zone_sizes {
-    for zone, size in sizes {
-      drawing.add(["ABC", "PQR"][treatment][zone..][..1].repeat(size))
-    }
-
-    drawing.add(".")
-  }
-
-  zoned_trial_of(drawing, @reference_seeds, @other_seeds)
+  zoned_trial_of(row_of_zones(@zone_sizes[0], @zone_sizes[1]), @reference_seeds, @other_seeds)
 }
 
 // Every way to have from none to `most` plots in each zone, with some in at least one.
