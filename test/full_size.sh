@@ -1,6 +1,7 @@
 #!/bin/sh
 # Runs the built program on 200 varieties, as the spec describes, and then on five times as many,
-# with and without zones and lost plots.
+# with and without zones and lost plots. The helpers come first, and then the checks, which each run
+# in a folder of their own.
 set -eu
 
 fail() { echo "$1"; exit 1; }
@@ -21,6 +22,12 @@ make_trial() {
       print ""
     }
   }' > field.txt
+}
+
+# Writes zones.txt, with the first row of letters over the watered half and the second over the dry.
+draw_zones() {
+  awk -v half="$(($(wc -l < field.txt) / 2))" -v watered="$1" -v dry="$2" \
+    '{ print NR <= half ? watered : dry }' field.txt > zones.txt
 }
 
 lay_out() { "$PROGRAM" field.txt varieties.csv --seeds-per-plot 20 --random-seed 2027 "$@" 2> warnings; }
@@ -109,77 +116,119 @@ check_printout() {
         complain(packets " packets, but " mapped " mapped, " labeled " labeled and " reported " reported")
       }
       exit is_bad
-    }' packets.csv first
+    }' packets.csv printout
 }
 
-for count in 1000 200; do
-  make_trial "$count"
+# Lays out this many varieties without zones, and reads every printout back.
+read_back() {
+  make_trial "$1"
   lay_out --print csv > packets.csv
-  check_packets "$count"
-  lay_out > first
+  check_packets "$1"
+  lay_out > printout
   check_printout
-done
+}
 
-lay_out > second
-cmp first second
+# Lays out 1,000 varieties with three zones in each half of the field, and writes zoned.csv.
+lay_out_in_six_zones() {
+  make_trial 1000
+  draw_zones AAAAAAAABBBBBBBBCCCCCCCCC XXXXXXXXYYYYYYYYZZZZZZZZZ
+  lay_out --zones zones.txt --print csv > zoned.csv
+}
+
+printouts_agree_with_200_varieties() { read_back 200; }
+
+printouts_agree_with_1000_varieties() { read_back 1000; }
 
 # A student may need last year's map again. If this code changes, old random seeds give new maps.
-[ "$(head -n 1 first)" = "FIELD MAP, layout L5561fe04" ] || fail "the map has changed: $(head -n 1 first)"
+old_printouts_are_repeated() {
+  make_trial 200
+  lay_out > first
+  lay_out > second
+  cmp first second
+  [ "$(head -n 1 first)" = "FIELD MAP, layout L5561fe04" ] || fail "the map has changed: $(head -n 1 first)"
 
-# These are the printouts from before there was a --zones.
-[ "$(cat first packets.csv | cksum)" = "291492642 174156" ] || fail "a printout has changed"
+  # These are the printouts from before there was a --zones.
+  lay_out --print csv > packets.csv
+  [ "$(cat first packets.csv | cksum)" = "291492642 174156" ] || fail "a printout has changed"
+}
 
-# Cuts each half of the field into three zones, and checks the packets against that drawing.
-make_trial 1000
-awk '{ print NR <= 100 ? "AAAAAAAABBBBBBBBCCCCCCCCC" : "XXXXXXXXYYYYYYYYZZZZZZZZZ" }' field.txt > zones.txt
-lay_out --zones zones.txt --print csv > zoned.csv
-cut -d, -f1-4,6- zoned.csv > packets.csv
-check_packets 1000
-awk -F, '
-  function complain(problem) { print problem; is_bad = 1 }
-  FILENAME == "zones.txt" { letters[FNR] = $0; next }
-  FNR == 1 { next }
-  {
-    if (substr(letters[$2], $3, 1) != $5) complain("wrong zone: " $0)
-    if ($6 in zone_of && zone_of[$6] != $5) complain("block in two zones: " $0)
-    zone_of[$6] = $5
-    if ($9 == "no" && sown[$5, $8]++) complain("twice in a zone: " $0)
-  }
-  END { exit is_bad }' zones.txt zoned.csv
+# These are the printouts with zones from before there was a --lost.
+old_zoned_printouts_are_repeated() {
+  make_trial 200
+  draw_zones AAAAAAAAAAAABBBBBBBBBBBBB XXXXXXXXXXXXYYYYYYYYYYYYY
+  for part in everything csv zones; do lay_out --zones zones.txt --print "$part"; done > zoned
+  [ "$(cksum < zoned)" = "3551402681 201636" ] || fail "a printout with zones has changed"
+}
+
+packets_keep_to_their_zones() {
+  lay_out_in_six_zones
+  cut -d, -f1-4,6- zoned.csv > packets.csv
+  check_packets 1000
+  awk -F, '
+    function complain(problem) { print problem; is_bad = 1 }
+    FILENAME == "zones.txt" { letters[FNR] = $0; next }
+    FNR == 1 { next }
+    {
+      if (substr(letters[$2], $3, 1) != $5) complain("wrong zone: " $0)
+      if ($6 in zone_of && zone_of[$6] != $5) complain("block in two zones: " $0)
+      zone_of[$6] = $5
+      if ($9 == "no" && sown[$5, $8]++) complain("twice in a zone: " $0)
+    }
+    END { exit is_bad }' zones.txt zoned.csv
+}
 
 # Gives up every plot that repeats a variety under a treatment, except for the first 100 varieties,
 # which keep the blocks linked.
-awk -F, 'NR > 1 && $7 > 100 && seen[$4, $8]++' zoned.csv > lost.csv
-[ "$(wc -l < lost.csv)" -gt 1000 ] || fail "too few plots are lost"
-set -- --zones zones.txt $(awk -F, '{ print "--lost", $2 "," $3 }' lost.csv | sort)
-lay_out "$@" --print csv > left.csv || fail "$(tail -n 1 warnings)"
-grep -vxFf lost.csv zoned.csv | cmp - left.csv
-lay_out "$@" > left
-withdrawn=$(cut -d, -f1 lost.csv | paste -sd, - | sed 's/,/, /g')
-grep -qxF "Packets withdrawn: $withdrawn" left || fail "the wrong packets are withdrawn"
+lost_plots_move_no_other_packet() {
+  lay_out_in_six_zones
+  awk -F, 'NR > 1 && $7 > 100 && seen[$4, $8]++' zoned.csv > lost.csv
+  [ "$(wc -l < lost.csv)" -gt 1000 ] || fail "too few plots are lost"
+  set -- --zones zones.txt $(awk -F, '{ print "--lost", $2 "," $3 }' lost.csv | sort)
+  lay_out "$@" --print csv > left.csv || fail "$(tail -n 1 warnings)"
+  grep -vxFf lost.csv zoned.csv | cmp - left.csv
+  lay_out "$@" > left
+  withdrawn=$(cut -d, -f1 lost.csv | paste -sd, - | sed 's/,/, /g')
+  grep -qxF "Packets withdrawn: $withdrawn" left || fail "the wrong packets are withdrawn"
+}
 
 # Unequal zones, with too little ground for three references in every block. They come before
 # replicates and even zones, so each block has two or three, and no other variety is repeated.
-awk 'NR <= 56 || NR > 144' field.txt > tight.txt && mv tight.txt field.txt
-awk '{ print NR <= 56 ? "AAAAAABBBBBBBBBBBBBBBBBBB" : "XXXXXXYYYYYYYYYYYYYYYYYYY" }' field.txt > zones.txt
-lay_out --zones zones.txt --references-per-block 3 --print csv | awk -F, '
-  function complain(problem) { print problem; is_bad = 1 }
-  NR == 1 { next }
-  { references[$6] += ($9 == "yes") }
-  $9 == "no" && sown[$4, $8]++ { complain("a replicate came first: " $0) }
-  END {
-    for (block in references) if (references[block] < 2 || references[block] > 3) complain("uneven: " block)
-    exit is_bad || NR < 2
-  }'
+references_come_first_in_tight_zones() {
+  make_trial 1000
+  awk 'NR <= 56 || NR > 144' field.txt > tight.txt
+  mv tight.txt field.txt
+  draw_zones AAAAAABBBBBBBBBBBBBBBBBBB XXXXXXYYYYYYYYYYYYYYYYYYY
+  lay_out --zones zones.txt --references-per-block 3 --print csv | awk -F, '
+    function complain(problem) { print problem; is_bad = 1 }
+    NR == 1 { next }
+    { references[$6] += ($9 == "yes") }
+    $9 == "no" && sown[$4, $8]++ { complain("a replicate came first: " $0) }
+    END {
+      for (block in references) if (references[block] < 2 || references[block] > 3) complain("uneven: " block)
+      exit is_bad || NR < 2
+    }'
+}
 
-# These are the printouts with zones from before there was a --lost.
-make_trial 200
-awk '{ print NR <= 20 ? "AAAAAAAAAAAABBBBBBBBBBBBB" : "XXXXXXXXXXXXYYYYYYYYYYYYY" }' field.txt > zones.txt
-for part in everything csv zones; do lay_out --zones zones.txt --print "$part"; done > zoned
-[ "$(cksum < zoned)" = "3551402681 201636" ] || fail "a printout with zones has changed"
-
-if [ -c /dev/full ]; then
+lost_output_exits_with_3() {
+  [ -c /dev/full ] || return 0
+  make_trial 200
   code=0
   lay_out > /dev/full || code=$?
   [ "$code" = 3 ] || fail "expected exit code 3 for lost output, but got $code"
-fi
+}
+
+# The check isn't run as a condition, since that would turn off `set -e` inside it.
+run() {
+  echo "$1"
+  mkdir "$1"
+  (cd "$1"; "$1")
+}
+
+run printouts_agree_with_200_varieties
+run printouts_agree_with_1000_varieties
+run old_printouts_are_repeated
+run old_zoned_printouts_are_repeated
+run packets_keep_to_their_zones
+run lost_plots_move_no_other_packet
+run references_come_first_in_tight_zones
+run lost_output_exits_with_3
