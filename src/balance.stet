@@ -74,7 +74,7 @@ fn Search.new(
 
 // What it costs for the variety in one slot to take the place of the variety in another. That's
 // half of a swap.
-fn Search.move_cost(self, from: Slot, to: Slot) -> Int {
+inline fn Search.move_cost(self, from: Slot, to: Slot) -> Int {
   (mover, replaced) = (@groups.variety_in(from), @groups.variety_in(to))
   (leaving, joining) = (@groups.blocks[from.block], @groups.blocks[to.block])
   kind = @kinds[mover]
@@ -111,7 +111,7 @@ fn Search.move_cost(self, from: Slot, to: Slot) -> Int {
   cost
 }
 
-fn Search.swap_cost(self, a: Slot, b: Slot) -> Int { @move_cost(a, b) + @move_cost(b, a) }
+inline fn Search.swap_cost(self, a: Slot, b: Slot) -> Int { @move_cost(a, b) + @move_cost(b, a) }
 
 // Adds to the costs between the slot's variety and each of the others in its block.
 fn Search.change_meeting_costs(edit self, slot: Slot, change: Int) {
@@ -130,6 +130,9 @@ fn Search.swap(edit self, a: Slot, b: Slot) {
 }
 
 // Tries swapping each slot with a partner, over and over, and keeps the blocks linked.
+//
+// Nearly all of a run's time is spent here. The costs and `are_linked` are marked inline, since the
+// compiler would otherwise call them, which takes 3% more instructions.
 fn Search.run(take self, choose_partner: fn(Search, Slot) -> Slot) -> Grouping {
   slots = @groups.slots()
   for sweep in 0..tries_per_plot {

@@ -89,7 +89,7 @@ pub fn Grouping.link(edit self, fixed: Size = 0) {
 }
 
 // Whether a chain of shared varieties leads from one block to the other.
-pub fn Grouping.are_linked(self, from: Size, to: Size) -> Bool {
+pub inline fn Grouping.are_linked(self, from: Size, to: Size) -> Bool {
   var is_reached = List.filled(@blocks.size, false), reached: List<Size> = [from], next = 0
   is_reached[from] = true
   while next < reached.size and not is_reached[to] {
