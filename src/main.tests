@@ -824,3 +824,27 @@ test "losing the last link between blocks exits with 1" with scenarios {
       == refused_loss("the dry blocks would no longer all be linked")
   })
 }
+
+// ---- README.md ----
+
+const readme: [u8] = embed "../README.md"
+
+const small_example: [(Str, [u8])] = embed "../example/small/"
+
+test "each example in README.md prints what it shows" with scenarios {
+  with_tool(() => {
+    for (name, contents) in small_example { write_file(name, contents) }
+
+    text = readme.utf8_lossy()
+    shown = text.split_text("```console\n$ ").list()[1..]
+    expect shown.size == 6
+    for example in shown {
+      (command, some(stdout)) = example.cut_text("```").0.cut('\n') else panic("it has output")
+      match command.strip_prefix("cat ") {
+        some(name) => expect scenarios.read_file(name) == stdout
+        none => expect run_command(command.trim_prefix("drought-layout "))
+          == CommandResult { stdout }
+      }
+    }
+  })
+}
