@@ -31,8 +31,8 @@
       that has none, unless that would unlink blocks, leave a lone plot or a variety twice in a block,
       or leave more blocks with fewer references than I asked for, however small they are. Both zones'
       blocks are cut again, and each zone's references are spread evenly over them, though that may
-      leave one more short. The move is made even if the references have run out, and it leaves a
-      short block with two fewer than another.
+      leave one more short. When the references have run out, this can take a short block's plot for
+      a block that then has two more. The move is still made, even if no other reference makes that up.
     - **A limit:** the search can miss the rule that a short block never has two fewer than another.
       Such a block was found in 54 of 35,918 small, tight zoned trials, mostly with three references per
       block, and in none of 2,579 larger ones. In 22 of the 54, a reference still had seed.
